@@ -1,0 +1,55 @@
+// A trip is the question that a student asks: may this driver take this combination out on this
+// day?
+import json { Json }
+import time { Date }
+
+// A million tonnes. No vehicle comes close, and a sum of a few weights can't overflow.
+pub const max_weight = 1_000_000_000
+
+pub type Kg = Int where 0 <= it <= max_weight
+pub type Seats = u16
+
+pub data Vehicle {
+  max_kg: Kg,  // The permitted maximum, from the vehicle's plate.
+  empty_kg: Kg,
+  load_kg: Kg,             // All that it carries on this trip, including people.
+  passenger_seats: Seats,  // The driver's seat doesn't count.
+  tows_braked_kg: Kg = 0,
+  tows_unbraked_kg: Kg = 0,
+  train_max_kg: Kg? = none,  // The most that it and a trailer may actually weigh together.
+} where 1 <= empty_kg <= max_kg, "empty_kg must be from 1 to max_kg"
+
+pub data Trailer {
+  max_kg: Kg,  // The permitted maximum, from the trailer's plate.
+  empty_kg: Kg,
+  load_kg: Kg,
+  has_brakes: Bool,
+} where 1 <= empty_kg <= max_kg, "empty_kg must be from 1 to max_kg"
+
+// One line of a license, with the restriction codes that are printed beside it.
+pub data LicenseLine { category: Text, issued: Date, codes: List<Text> = [] }
+
+pub data Driver {
+  born: Date,
+  license: List<LicenseLine>,
+  codes: List<Text> = [],  // These restrict every line of the license.
+} where license.all(line => born <= line.issued), "a category was issued before the driver was born"
+
+pub data Trip {
+  date: Date,
+  driver: Driver,
+  vehicle: Vehicle,
+  trailer: Trailer? = none,
+  circumstances: Set<Text> = Set(),  // What a restriction code may ask for, such as "glasses".
+}
+  where driver.born <= date and driver.license.all(line => line.issued <= date),
+    "the trip is before the driver's birth, or before a category was issued"
+
+pub Trip is Json
+
+pub fn Vehicle.actual_kg(self) -> Int { @empty_kg + @load_kg }
+
+pub fn Trailer.actual_kg(self) -> Int { @empty_kg + @load_kg }
+
+// Reads a trip from JSON. An unknown field is refused, since it may be a misspelled limit.
+pub fn Trip.parse(source: [u8]) -> Trip { json.decode_strict<Trip>(source) }
