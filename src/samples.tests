@@ -1,6 +1,11 @@
-// Trips for the tests of every module.
+// A rulebook and trips for the tests of every module.
 import time { Date }
+import ./rulebook { Rulebook }
 import ./trip { Driver, Kg, LicenseLine, Trailer, Trip, Vehicle }
+
+pub const classroom_rules: [u8] = embed "../examples/rules.json"
+
+pub fn classroom() -> Rulebook { Rulebook.parse(classroom_rules) }
 
 pub fn day(text: Str) -> Date { Date.read(text) else panic("a test names a real date") }
 

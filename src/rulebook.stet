@@ -1,0 +1,116 @@
+// The instructor's table: categories, restriction codes and older rules.
+import json { Json }
+import time { Date }
+import ./limits { Limit, Ratings }
+
+pub type Age = u8
+
+pub data Category {
+  min_age: Age,
+  vehicle: List<Limit>,              // All of these have to be met, with a trailer or without.
+  trailers: List<List<Limit>> = [],  // A trailer has to meet all the limits in one of these lists.
+  implies: List<Text> = [],
+}
+
+pub data Code {
+  meaning: Text,
+  limits: List<Limit> = [],
+  needs: List<Text> = [],  // Circumstances that the trip has to have.
+}
+
+pub data Grant { category: Text, codes: List<Text> = [] }
+
+// What the holders of a category keep, if it was issued to them in a certain period.
+pub data OlderRule {
+  name: Text,
+  holders_of: Text,
+  issued_from: Date? = none,  // The first day of the period.
+  issued_before: Date,        // The first day after it.
+  grants: List<Grant>,
+  min_age: Age? = none,  // This replaces the minimum age of all that the rule gives.
+}
+  where not (issued_from is some(first) and first >= issued_before),
+    "issued_from must be earlier than issued_before"
+
+pub data Definitions {
+  categories: Map<Text, Category>,
+  codes: Map<Text, Code> = Map(),
+  older_rules: List<OlderRule> = [],
+}
+
+pub Definitions is Json
+
+// Definitions in which every name that is used is defined.
+pub type Rulebook {
+  pub readonly categories: Map<Text, Category>,
+  pub readonly codes: Map<Text, Code>,
+  pub readonly older_rules: List<OlderRule>,
+}
+
+pub type UnknownName = category(Text) | code(Text)
+
+pub UnknownName is Shown {
+  fn text(self) -> LogLine {
+    match self {
+      :category(name) => "the rules define no category {name}"
+      :code(name) => "the rules define no restriction code {name}"
+    }
+  }
+}
+
+pub fn Rulebook.new(take definitions: Definitions) -> Rulebook {
+  Definitions { categories, codes, older_rules } = take definitions
+  book = Rulebook { categories, codes, older_rules }
+  for _, category in book.categories {
+    for name in category.implies { _ = book.category(name) }
+  }
+
+  for rule in book.older_rules {
+    _ = book.category(rule.holders_of)
+    for grant in rule.grants {
+      _ = book.category(grant.category)
+      for name in grant.codes { _ = book.code(name) }
+    }
+  }
+
+  book
+}
+
+// Reads a rulebook from JSON. An unknown field is refused, since it may be a misspelled limit.
+pub fn Rulebook.parse(source: [u8]) -> Rulebook {
+  Rulebook.new(json.decode_strict<Definitions>(source))
+}
+
+pub fn Rulebook.category(self, name: Str) -> read Category {
+  @categories.get(name) else fail UnknownName.category(name)
+}
+
+pub fn Rulebook.code(self, name: Str) -> read Code {
+  @codes.get(name) else fail UnknownName.code(name)
+}
+
+// Returns the category itself and all that it implies, each once and the nearest first. Categories
+// may imply each other.
+pub fn Rulebook.with_implied(self, name: Str) -> List<Text> {
+  var names: List<Text> = [name], seen = Set.of(names), next = 0
+  while next < names.size {
+    for implied in @category(names[next]).implies {
+      if seen.add(implied) { names.push(implied) }
+    }
+
+    next += 1
+  }
+
+  names
+}
+
+pub fn Category.fits(self, ratings: Ratings) -> Bool {
+  @vehicle.all(limit => limit.is_met(ratings))
+    and (ratings.trailer_max_kg is none
+      or @trailers.any(option => option.all(limit => limit.is_met(ratings))))
+}
+
+// Returns the categories whose definitions fit a combination, whoever drives it.
+pub fn Rulebook.categories_for(self, ratings: Ratings) -> List<Text> {
+  @categories.keys().filter(name => @categories[name].fits(ratings))
+}
