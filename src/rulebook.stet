@@ -104,10 +104,14 @@ pub fn Rulebook.with_implied(self, name: Str) -> List<Text> {
   names
 }
 
+// The options don't matter if there's no trailer.
+pub fn allows_trailer(options: [List<Limit>], ratings: Ratings) -> Bool {
+  ratings.trailer_max_kg is none
+    or options.any(option => option.all(limit => limit.is_met(ratings)))
+}
+
 pub fn Category.fits(self, ratings: Ratings) -> Bool {
-  @vehicle.all(limit => limit.is_met(ratings))
-    and (ratings.trailer_max_kg is none
-      or @trailers.any(option => option.all(limit => limit.is_met(ratings))))
+  @vehicle.all(limit => limit.is_met(ratings)) and allows_trailer(@trailers, ratings)
 }
 
 // Returns the categories whose definitions fit a combination, whoever drives it.

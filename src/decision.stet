@@ -1,0 +1,49 @@
+// The library's main question: may this driver make this trip?
+import ./entitlement { Papers, Terms }
+import ./rights { rights_of }
+import ./rulebook { Rulebook }
+import ./towing { LoadCheck }
+import ./trip { Trip }
+
+pub table Verdict            | is_covered: Bool | is_overloaded: Bool | words: Str {
+  allowed                    | true             | false               | "allowed"
+  not_covered                | false            | false               | "not covered by the license"
+  overloaded                 | true             | true                | "overloaded"
+  not_covered_and_overloaded | false            | true                | "not covered by the license, and overloaded"
+}
+
+table verdict_of(is_covered: Bool, is_within_limits: Bool) -> Verdict {
+  true  | true  => :allowed
+  true  | false => :overloaded
+  false | true  => :not_covered
+  false | false => :not_covered_and_overloaded
+}
+
+// The outcome of the license test.
+pub data Entitlement {
+  covering: List<Terms>,       // The driver's rights that cover the trip, today's rules first.
+  falling_short: List<Terms>,  // The driver's other rights.
+  categories: List<Text>,      // Every category that fits the combination, held or not.
+}
+
+pub data Decision { verdict: Verdict, entitlement: Entitlement, loads: List<LoadCheck> }
+
+fn entitlement_of(book: Rulebook, papers: Papers) -> Entitlement {
+  terms = rights_of(book, papers.driver).map(right => Terms.of(book, papers.driver, right))
+  Entitlement {
+    covering: terms.filter(each => each.are_met(papers)),
+    falling_short: terms.filter(each => not each.are_met(papers)),
+    categories: book.categories_for(papers.ratings),
+  }
+}
+
+// Fails if the license has a category or a code that the rules don't define.
+pub fn decide(book: Rulebook, trip: Trip) -> Decision {
+  entitlement = entitlement_of(book, Papers.of(trip))
+  is_covered = not entitlement.covering.is_empty()
+  Decision {
+    verdict: verdict_of(is_covered, towing.is_within_limits(trip.vehicle, trip.trailer)),
+    entitlement,
+    loads: towing.load_checks(trip.vehicle, trip.trailer),
+  }
+}
