@@ -81,3 +81,17 @@ pub fn Terms.are_met(self, papers: Papers) -> Bool {
   @requirements.all(requirement => requirement.condition.is_met(papers))
     and allows_trailer(@trailers, papers.ratings)
 }
+
+// Returns the requirements that aren't met, which leaves out the trailer options.
+pub fn Terms.unmet(self, papers: Papers) -> List<Requirement> {
+  @requirements.filter(requirement => not requirement.condition.is_met(papers))
+}
+
+// Returns all that a covered trip meets: the requirements, and the first option that its trailer
+// fits.
+pub fn Terms.relied_on(self, papers: Papers) -> List<Requirement> {
+  if papers.ratings.trailer_max_kg is none { return @requirements }
+  option = @trailers.first_where(limits => limits.all(limit => limit.is_met(papers.ratings)))
+    else panic("a covered trailer fits an option")
+  @requirements + option.map(limit => Requirement { condition: :limit(limit) })
+}

@@ -1,0 +1,97 @@
+// Explains a verdict to a student.
+import ./decision { Entitlement, decide }
+import ./entitlement { Condition, Papers, Requirement, Terms }
+import ./limits { Limit, Ratings }
+import ./rulebook { Rulebook, allows_trailer }
+import ./towing { LoadCheck }
+import ./trip { Trip }
+import ./wording
+
+// Returns the verdict and its reasons, as lines of text. It fails when `decide` does.
+pub fn explain(book: Rulebook, trip: Trip) -> List<Text> {
+  decision = decide(book, trip)
+  categories = decision.entitlement.categories
+  names = if categories.is_empty() { "none" } else { categories.join(", ") }
+
+  var lines: List<Text> = ["Verdict: {decision.verdict.words}", ""]
+  lines.push("License test, by permitted maximums: {outcome(decision.verdict.is_covered)}")
+  lines.append(license_lines(book, Papers.of(trip), decision.entitlement))
+  lines.push("  Categories that fit this combination: {names}")
+  lines.push("")
+  lines.push("Load test, by actual weights: {outcome(not decision.verdict.is_overloaded)}")
+  lines + decision.loads.map(check => load_line(check))
+}
+
+fn outcome(has_passed: Bool) -> Str {
+  if has_passed { "passed" } else { "failed" }
+}
+
+fn mark(is_met: Bool) -> Str {
+  if is_met { "ok" } else { "NO" }
+}
+
+fn load_line(check: LoadCheck) -> Text {
+  weights = "of {wording.kg(check.limit_kg)}: {wording.kg(check.actual_kg)}"
+  "  {mark(check.is_met())}  {wording.load_rule(check.rule)} {weights}"
+}
+
+// One right that covers the trip is reason enough. A refusal has to answer for each of them.
+fn license_lines(book: Rulebook, papers: Papers, entitlement: Entitlement) -> List<Text> {
+  if papers.driver.license.is_empty() { return ["  The driver holds no category."] }
+  if entitlement.covering.first() is some(terms) { return covering_lines(book, papers, terms) }
+
+  entitlement.falling_short
+    .filter(terms => is_worth_showing(terms, papers))
+    .flat_map(terms => shortfall_lines(book, papers, terms))
+}
+
+// An older rule from another period only matters if it would have covered the trip.
+fn is_worth_showing(terms: Terms, papers: Papers) -> Bool {
+  unmet = terms.unmet(papers)
+  period_count =
+    unmet.count(requirement => requirement.condition is :issued_from(_, _) | :issued_before(_, _))
+  period_count == 0
+    or (period_count == unmet.size and allows_trailer(terms.trailers, papers.ratings))
+}
+
+fn covering_lines(book: Rulebook, papers: Papers, terms: Terms) -> List<Text> {
+  heading: List<Text> = ["  {wording.right(book, papers.driver, terms.right)} covers it:"]
+  heading + terms.relied_on(papers).map(requirement => requirement_line(book, papers, requirement))
+}
+
+fn shortfall_lines(book: Rulebook, papers: Papers, terms: Terms) -> List<Text> {
+  var lines: List<Text> = ["  {wording.right(book, papers.driver, terms.right)} doesn't cover it:"]
+  for requirement in terms.unmet(papers) { lines.push(requirement_line(book, papers, requirement)) }
+  if allows_trailer(terms.trailers, papers.ratings) { return lines }
+
+  if terms.trailers.is_empty() { lines.push("    NO  there must be no trailer") }
+  for position, option in terms.trailers {
+    unmet = option.filter(limit => not limit.is_met(papers.ratings))
+    reasons = unmet.map(limit => "{wording.limit(limit)}: {measured(limit, papers.ratings)}")
+    lead = if position == 0 { "" } else { "or else " }
+    lines.push("    NO  {lead}{reasons.join(", and ")}")
+  }
+
+  lines
+}
+
+fn requirement_line(book: Rulebook, papers: Papers, requirement: Requirement) -> Text {
+  demand = wording.requirement(book, papers.driver, requirement)
+  "    {mark(requirement.condition.is_met(papers))}  {demand}: {found(requirement.condition, papers)}"
+}
+
+// What the trip has, to set beside what a condition asks.
+fn found(condition: Condition, papers: Papers) -> Text {
+  match condition {
+    :limit(limit) => measured(limit, papers.ratings)
+    :min_age(_) => "{papers.age()}"
+    :issued_from(line, _) | :issued_before(line, _) => "{papers.driver.license[line].issued}"
+    :circumstance(name) => if papers.circumstances.has(name) { "it has" } else { "it hasn't" }
+  }
+}
+
+fn measured(limit: Limit, ratings: Ratings) -> Text {
+  amount = wording.amount(limit.measure, ratings.amount(limit.measure))
+  :measured(other) = limit.bound else return amount
+  "{amount} against {wording.amount(other, ratings.amount(other))}"
+}

@@ -1,0 +1,68 @@
+import ./samples { classroom, classroom_rules, line, trailer, trip_of, van }
+import ./trip { Trailer, Vehicle }
+
+fn explained(trip: Trip) -> Text { explain(classroom(), trip).join("\n") }
+
+test "an allowed trip shows the right that covers it, and all that it meets" {
+  expect explained(trip_of([line("B")], van(2200), trailer(1300))) == """
+    Verdict: allowed
+
+    License test, by permitted maximums: passed
+      B covers it:
+        ok  the driver must be at least 17: 56
+        ok  the vehicle's permitted maximum must be at most 3,500 kg: 2,200 kg
+        ok  the number of passenger seats must be at most 8: 2
+        ok  the combined permitted maximum must be at most 3,500 kg: 3,500 kg
+      Categories that fit this combination: B, B96, BE, BE-old
+
+    Load test, by actual weights: passed
+      ok  the loaded vehicle must be within its permitted maximum of 2,200 kg: 2,000 kg
+      ok  the loaded trailer must be within its permitted maximum of 1,300 kg: 300 kg
+      ok  the loaded trailer must be within the vehicle's towing limit of 3,500 kg: 300 kg
+    """
+}
+
+test "a refusal shows what each right lacks, and an older rule that would have covered it" {
+  vehicle = Vehicle { ..van(3500), train_max_kg: 6000 }
+  towed = Trailer { ..trailer(4000), load_kg: 3201 }
+  expect explained(trip_of([line("B96"), line("B")], vehicle, towed)) == """
+    Verdict: not covered by the license, and overloaded
+
+    License test, by permitted maximums: failed
+      B96 doesn't cover it:
+        NO  the combined permitted maximum must be at most 4,250 kg: 7,500 kg
+      B (implied by B96) doesn't cover it:
+        NO  the trailer's permitted maximum must be at most 750 kg: 4,000 kg
+        NO  or else the combined permitted maximum must be at most 3,500 kg: 7,500 kg
+      B doesn't cover it:
+        NO  the trailer's permitted maximum must be at most 750 kg: 4,000 kg
+        NO  or else the combined permitted maximum must be at most 3,500 kg: 7,500 kg
+      BE-old (kept with B under the rule for car licenses before 1997) doesn't cover it:
+        NO  B must have been issued before 1997-01-01: 2020-06-01
+      Categories that fit this combination: BE-old
+
+    Load test, by actual weights: failed
+      ok  the loaded vehicle must be within its permitted maximum of 3,500 kg: 2,000 kg
+      ok  the loaded trailer must be within its permitted maximum of 4,000 kg: 3,501 kg
+      NO  the loaded trailer must be within the vehicle's towing limit of 3,500 kg: 3,501 kg
+      ok  the two together must be within the vehicle's train limit of 6,000 kg: 5,501 kg
+    """
+}
+
+test "a restriction code is named with its meaning" {
+  expect explained(trip_of([line("B", codes: ["78"])], van(3500)))
+    .contains(`NO  by code 78 (automatics only), the trip must have "automatic gearbox": it hasn't`)
+}
+
+test "a limit between two weights shows both" {
+  expect explained(trip_of([line("C1E")], van(7500), trailer(2001)))
+    .contains("must be at most the vehicle's empty weight: 2,001 kg against 2,000 kg")
+}
+
+test "a refusal has a reason when there is no license, or no trailer is permitted" {
+  expect explained(trip_of([], van(3500))).contains("The driver holds no category.")
+
+  book = Rulebook.parse(classroom_rules.replace(`[["trailer_max <= 750"]]`, "[]"))
+  expect explain(book, trip_of([line("C1")], van(7500), trailer(300)))
+    .has("    NO  there must be no trailer")
+}

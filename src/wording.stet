@@ -1,0 +1,56 @@
+// The English for rights, requirements and load rules, which explanations and teaching pairs share.
+import ./entitlement { Requirement }
+import ./limits { Limit, Measure }
+import ./rights { Right }
+import ./rulebook { Rulebook }
+import ./towing { LoadRule }
+import ./trip { Driver }
+
+pub fn kg(amount: Int) -> Text { "{amount.with_commas()} kg" }
+
+pub fn amount(measure: Measure, number: Int) -> Text {
+  if measure.is_weight { kg(number) } else { number.with_commas() }
+}
+
+// Names a category, and says how the driver comes to have it.
+pub fn right(book: Rulebook, driver: Driver, given: Right) -> Text {
+  held = driver.license[given.line].category
+  if given.older_rule is some(position) {
+    "{given.category} (kept with {held} under the rule for {book.older_rules[position].name})"
+  } else if held != given.category {
+    "{given.category} (implied by {held})"
+  } else {
+    held
+  }
+}
+
+pub fn limit(given: Limit) -> Text {
+  bound = match given.bound {
+    :fixed(number) => amount(given.measure, number)
+    :measured(other) => "{other.title}"
+  }
+
+  "{given.measure.title} must be {given.comparison.words} {bound}"
+}
+
+pub fn requirement(book: Rulebook, driver: Driver, given: Requirement) -> Text {
+  demand = match given.condition {
+    :limit(asked) => limit(asked)
+    :min_age(years) => "the driver must be at least {years}"
+    :issued_from(line, first) =>
+      "{driver.license[line].category} must have been issued on or after {first}"
+    :issued_before(line, end) =>
+      "{driver.license[line].category} must have been issued before {end}"
+    :circumstance(name) => "the trip must have \"{name}\""
+  }
+
+  code = given.code else return demand
+  "by code {code} ({book.codes[code].meaning}), {demand}"
+}
+
+pub table load_rule(rule: LoadRule) -> Str {
+  :vehicle_weight => "the loaded vehicle must be within its permitted maximum"
+  :trailer_weight => "the loaded trailer must be within its permitted maximum"
+  :towed_weight   => "the loaded trailer must be within the vehicle's towing limit"
+  :train_weight   => "the two together must be within the vehicle's train limit"
+}
