@@ -40,18 +40,23 @@ fn license_lines(book: Rulebook, papers: Papers, entitlement: Entitlement) -> Li
   if papers.driver.license.is_empty() { return ["  The driver holds no category."] }
   if entitlement.covering.first() is some(terms) { return covering_lines(book, papers, terms) }
 
-  entitlement.falling_short
-    .filter(terms => is_worth_showing(terms, papers))
-    .flat_map(terms => shortfall_lines(book, papers, terms))
+  in_force = entitlement.falling_short.filter(terms => period_misses(terms, papers) == 0)
+
+  // An older rule from another period only matters if it would have covered the trip, and one of
+  // its rights is enough to say so.
+  var just_missed = entitlement.falling_short.filter(terms => only_misses_period(terms, papers))
+  just_missed.dedup_by(terms => (terms.right.line, terms.right.older_rule))
+
+  (in_force + just_missed).flat_map(terms => shortfall_lines(book, papers, terms))
 }
 
-// An older rule from another period only matters if it would have covered the trip.
-fn is_worth_showing(terms: Terms, papers: Papers) -> Bool {
-  unmet = terms.unmet(papers)
-  period_count =
-    unmet.count(requirement => requirement.condition is :issued_from(_, _) | :issued_before(_, _))
-  period_count == 0
-    or (period_count == unmet.size and allows_trailer(terms.trailers, papers.ratings))
+fn period_misses(terms: Terms, papers: Papers) -> Int {
+  terms.unmet(papers).count(unmet => unmet.condition is :issued_from(_, _) | :issued_before(_, _))
+}
+
+fn only_misses_period(terms: Terms, papers: Papers) -> Bool {
+  allows_trailer(terms.trailers, papers.ratings)
+    and period_misses(terms, papers) == terms.unmet(papers).size
 }
 
 fn covering_lines(book: Rulebook, papers: Papers, terms: Terms) -> List<Text> {

@@ -66,3 +66,7 @@ test "a refusal has a reason when there is no license, or no trailer is permitte
   expect explain(book, trip_of([line("C1")], van(7500), trailer(300)))
     .has("    NO  there must be no trailer")
 }
+
+test "an older rule that the driver missed is named once, however many of its rights would do" {
+  expect explained(trip_of([line("B")], van(2400), trailer(1300))).count("before 1997)") == 1
+}
