@@ -112,3 +112,13 @@ pub fn Fact.set(self, trip: Trip, value: Int) -> Trip {
 
   changed
 }
+
+pub fn Fact.is_weight(self) -> Bool {
+  self is not :passenger_seats | :date | :issued(_) | :circumstance(_) | :trailer_brakes
+}
+
+// Each fact is varied to teach one test: these the load test, and the others the license test.
+pub fn Fact.is_about_loads(self) -> Bool {
+  self is :vehicle_load | :trailer_load | :tows_braked | :tows_unbraked | :train_max
+    | :trailer_brakes
+}

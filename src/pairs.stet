@@ -1,0 +1,141 @@
+// Teaching pairs: two trips that are one step apart in one fact, on opposite sides of a limit.
+import ./decision { Decision, Verdict, decide }
+import ./entitlement { Condition, Papers, Requirement }
+import ./facts { Fact, facts_of }
+import ./rights { Right }
+import ./rulebook { Rulebook }
+import ./towing { LoadRule }
+import ./trip { Trip }
+
+pub data Example { trip: Trip, verdict: Verdict }
+
+pub type DecidingLimit = license(Right, Requirement) | load(LoadRule)
+
+pub data Pair {
+  fact: Fact,
+  limit: DecidingLimit,
+  within: Example,  // This one meets the limit.
+  // This one doesn't. It's one kilogram, seat or day away, or the opposite choice.
+  beyond: Example,
+}
+
+// Returns the nearest pair in each direction for each fact, with the most telling first. For an
+// allowed trip, they show the limits that it would reach first. For any other, they show what would
+// get it through a test that it fails. It fails when `decide` does.
+pub fn teaching_pairs(book: Rulebook, trip: Trip) -> List<Pair> {
+  decision = decide(book, trip)
+  conditions = conditions_of(decision)
+
+  var pairs = List<Pair>()
+  for fact in facts_of(book, trip) {
+    if decision.verdict is not :allowed and passes(decision.verdict, fact) { continue }
+    (least, greatest) = fact.extremes(book, trip)
+    for end in [least, greatest] {
+      steps = steps_toward(trip, fact, end, conditions)
+      if first_pair(book, trip, fact, steps) is some(pair) { pairs.push(pair) }
+    }
+  }
+
+  pairs.sorted_by(pair => rank(pair, trip))
+}
+
+// Pairs with an allowed side come first. Among them weights do, and then the nearest.
+fn rank(pair: Pair, trip: Trip) -> (Bool, Bool, Int) {
+  distance = (pair.fact.value(pair.within.trip) - pair.fact.value(trip)).abs()
+  (pair.within.verdict is not :allowed, not pair.fact.is_weight(), distance)
+}
+
+// Says whether a verdict passes the test that this fact is varied for.
+fn passes(verdict: Verdict, fact: Fact) -> Bool {
+  if fact.is_about_loads() { not verdict.is_overloaded } else { verdict.is_covered }
+}
+
+// Every condition of every right. No fact changes which rights a driver has, only which are met.
+fn conditions_of(decision: Decision) -> Set<Condition> {
+  var conditions = Set<Condition>()
+  for terms in decision.entitlement.covering + decision.entitlement.falling_short {
+    for requirement in terms.requirements { conditions.add(requirement.condition) }
+    for option in terms.trailers {
+      for limit in option { conditions.add(:limit(limit)) }
+    }
+  }
+
+  conditions
+}
+
+// A test can change its outcome many times as a fact grows, but only where one of its conditions
+// does. This returns those places between the trip's own value and `end`, nearest first. Each is
+// the lower of two neighboring values.
+fn steps_toward(trip: Trip, fact: Fact, end: Int, conditions: Set<Condition>) -> List<Int> {
+  start = fact.value(trip)
+  low = min(start, end)
+  high = max(start, end)
+  steps = if fact.is_about_loads() {
+    LoadRule.all.filter_map(rule => find_step(low, high, value => {
+      changed = fact.set(trip, value)
+      rule.is_met(changed.vehicle, changed.trailer)
+    }))
+  } else {
+    conditions.filter_map(
+      condition => find_step(low, high, value => condition.is_met(Papers.of(fact.set(trip, value))))
+    )
+  }
+
+  var nearest_first = steps.sorted_by(step => if end < start { -step } else { step })
+  nearest_first.dedup()
+  nearest_first
+}
+
+// Bisects for the value after which `is_met` changes, which it may do only once.
+fn find_step(least: Int, greatest: Int, is_met: fn(Int) -> Bool) -> Int? {
+  at_least = is_met(least)
+  if is_met(greatest) == at_least { return none }
+
+  var low = least, high = greatest
+  while high - low > 1 {
+    middle = low + (high - low) / 2
+    if is_met(middle) == at_least { low = middle } else { high = middle }
+  }
+
+  low
+}
+
+fn first_pair(book: Rulebook, trip: Trip, fact: Fact, steps: [Int]) -> Pair? {
+  for step in steps {
+    lower = example(book, fact.set(trip, step))
+    upper = example(book, fact.set(trip, step + 1))
+    if passes(lower.verdict, fact) == passes(upper.verdict, fact) { continue }
+
+    (within, beyond) = if passes(lower.verdict, fact) { (lower, upper) } else { (upper, lower) }
+    limit = if fact.is_about_loads() {
+      load_limit(beyond.trip)
+    } else {
+      license_limit(book, within.trip, beyond.trip)
+    }
+
+    return Pair { fact, limit, within, beyond }
+  }
+
+  none
+}
+
+fn example(book: Rulebook, take trip: Trip) -> Example {
+  verdict = decide(book, trip).verdict
+  Example { trip, verdict }
+}
+
+fn load_limit(beyond: Trip) -> DecidingLimit {
+  rule = LoadRule.all.first_where(each => not each.is_met(beyond.vehicle, beyond.trailer))
+    else panic("an overloaded trip breaks a rule")
+  :load(rule)
+}
+
+// Every right that covers one trip falls short of the other. This names what the first one lacks.
+fn license_limit(book: Rulebook, within: Trip, beyond: Trip) -> DecidingLimit {
+  decision = decide(book, within)
+  terms = decision.entitlement.covering.first() else panic("a covered trip has a right")
+  relied_on = terms.relied_on(Papers.of(within))
+  requirement = relied_on.first_where(each => not each.condition.is_met(Papers.of(beyond)))
+    else panic("a trip that isn't covered lacks something that a covered one has")
+  :license(terms.right, requirement)
+}

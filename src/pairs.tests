@@ -1,0 +1,78 @@
+import time { Date }
+import ./samples { classroom, day, line, trailer, trip_of, van }
+import ./trip { Trailer, Vehicle }
+
+// Each pair as its fact, the value within the limit, and the value beyond it.
+fn summary(trip: Trip) -> List<(Fact, Int, Int)> {
+  teaching_pairs(classroom(), trip)
+    .map(pair => (pair.fact, pair.fact.value(pair.within.trip), pair.fact.value(pair.beyond.trip)))
+}
+
+fn days(fact: Fact, within: Str, beyond: Str) -> (Fact, Int, Int) {
+  (fact, day(within).day_number(), day(beyond).day_number())
+}
+
+test "a refused trip shows each fact that would get it covered" {
+  expect summary(trip_of([line("B")], van(2400), trailer(1300))) == [
+    (:vehicle_max, 2200, 2201),
+    (:trailer_max, 1100, 1101),
+    days(:issued(0), "1996-12-31", "1997-01-01"),
+  ]
+}
+
+test "an allowed trip shows the limits that it would reach, nearest first" {
+  expect summary(trip_of([line("B")], Vehicle { ..van(3400), load_kg: 1390 }))
+    == [(:vehicle_load, 1400, 1401), (:vehicle_max, 3500, 3501), (:passenger_seats, 8, 9)]
+}
+
+test "a limit doesn't decide while another option or right still covers the trip" {
+  // The trailer passes 750 kg on the way, and the van passes from B to C1.
+  expect summary(trip_of([line("B")], van(2000), trailer(700))).has((:trailer_max, 1500, 1501))
+  expect summary(trip_of([line("B"), line("C1")], van(3000))).has((:vehicle_max, 7500, 7501))
+}
+
+test "a category with two bounds has a pair at each" {
+  expect summary(trip_of([line("C1")], van(4000))).filter(pair => pair.0 == :vehicle_max)
+    == [(:vehicle_max, 3501, 3500), (:vehicle_max, 7500, 7501)]
+}
+
+test "an excluded boundary is on the far side" {
+  expect summary(trip_of([line("D1")], Vehicle { ..van(3500), passenger_seats: 30 }))
+    == [(:passenger_seats, 16, 17)]
+}
+
+test "an overloaded trip shows only the load test" {
+  towed = Trailer { ..trailer(1300), load_kg: 500, has_brakes: false }
+  expect summary(trip_of([line("BE")], van(3500), towed))
+    == [(:trailer_load, 450, 451), (:tows_unbraked, 800, 799), (:trailer_brakes, 1, 0)]
+}
+
+test "a birthday or a circumstance can decide" {
+  var young = trip_of([line("C", "2026-06-01")], van(8000))
+  young.driver.born = day("2008-02-29")
+  expect summary(young).has(days(:date, "2029-03-01", "2029-02-28"))
+
+  expect summary(trip_of([line("B", codes: ["78"])], van(3500)))
+    == [(:circumstance("automatic gearbox"), 1, 0)]
+}
+
+test "a pair names the limit that lies between its examples" {
+  pair =
+    teaching_pairs(classroom(), trip_of([line("B", "1990-01-01")], van(7000), trailer(1300)))[0]
+  expect pair.limit is :license(right, requirement)
+    and right.category == "C1E"
+    and requirement.code == "107"
+  expect (pair.within.verdict, pair.beyond.verdict) == (:allowed, :not_covered)
+}
+
+test "a pair with no allowed side comes last" {
+  towed = Trailer { ..trailer(800), load_kg: 480 }
+  pairs = teaching_pairs(classroom(), trip_of([line("B")], van(3500), towed))
+  expect pairs.map(pair => (pair.fact, pair.within.verdict))
+    == [(:vehicle_max, :allowed), (:issued(0), :allowed), (:trailer_max, :overloaded)]
+}
+
+test "there is no pair if no one limit decides" {
+  expect summary(trip_of([], van(3500))) == []
+  expect summary(trip_of([line("B", codes: ["78"])], van(9000))) == []
+}
