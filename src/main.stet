@@ -6,13 +6,14 @@ import printf
 import system
 import ./decision { decide }
 import ./explanation { explain }
+import ./lessons { lesson }
 import ./rulebook { Rulebook, UnknownName }
 import ./trip { Trip }
 
 // Decides whether a license covers a vehicle and its trailer. RULES and TRIP are JSON files.
 type Command =
-  // explain the verdict, and exit with 1 unless it's allowed
-  | check(rules: cli.File, trip: cli.File)
+  | check(rules: cli.File, trip: cli.File)  // explain the verdict, and exit with 1 if it's a no
+  | pairs(rules: cli.File, trip: cli.File)  // show examples on both sides of the deciding limits
 
 Command is cli.Cli
 
@@ -49,11 +50,18 @@ fn print_lines(lines: [Text]) {
 }
 
 fn run(command: Command) -> u8 {
-  :check(rules_file, trip_file) = command
-  book = read_rules(rules_file)
-  trip = read_trip(trip_file)
-  print_lines(explain(book, trip))
-  if decide(book, trip).verdict is :allowed { 0 } else { 1 }
+  match command {
+    :check(rules_file, trip_file) => {
+      book = read_rules(rules_file)
+      trip = read_trip(trip_file)
+      print_lines(explain(book, trip))
+      if decide(book, trip).verdict is :allowed { 0 } else { 1 }
+    }
+    :pairs(rules_file, trip_file) => {
+      print_lines(lesson(read_rules(rules_file), read_trip(trip_file)))
+      0
+    }
+  }
 }
 
 fn main() -> u8 {

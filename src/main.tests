@@ -32,6 +32,18 @@ test "check explains the verdict, and exits with 0 only if the trip is allowed" 
   })
 }
 
+test "pairs prints the lesson, whatever the verdict" with scenarios {
+  with_tool(() => {
+    stdout = lesson(classroom(), Trip.parse(horsebox)).join("\n") + "\n"
+    expect stdout.contains("1,100 kg  allowed\n")
+    expect run_command("pairs rules trip") == CommandResult { stdout }
+
+    write_file("trip", horsebox.replace(`"B"`, `"b"`))
+    expect run_command("pairs rules trip")
+      == refused("in the driver's license: the rules define no category b")
+  })
+}
+
 test "bad input gets a message that says where, and no verdict" with scenarios {
   with_tool(() => {
     expect run_command("check rules x") == refused("x: no such file or folder")
@@ -69,6 +81,9 @@ test "damaged input is explained or refused, and never a panic" (
   index = Int(position) % damaged.size
   if new_byte is some(byte) { damaged[index] = byte } else { damaged.truncate(index) }
 
-  lines = explain(Rulebook.parse(rules), Trip.parse(trip)) catch _ { return }
+  book = Rulebook.parse(rules) catch _ { return }
+  asked = Trip.parse(trip) catch _ { return }
+  lines = explain(book, asked) catch _ { return }
   expect lines[0].starts_with("Verdict: ")
+  expect not lesson(book, asked).is_empty()
 }

@@ -1,4 +1,3 @@
-import time { Date }
 import ./samples { classroom, day, line, trailer, trip_of, van }
 import ./trip { Trailer, Vehicle }
 

@@ -23,6 +23,9 @@ examples=$(dirname "$0")/../examples
 expect_exit 1 "$PROGRAM" check "$examples/rules.json" "$examples/horsebox.json"
 expect_text out 'Verdict: not covered by the license'
 
+expect_exit 0 "$PROGRAM" pairs "$examples/rules.json" "$examples/horsebox.json"
+expect_text out '1,101 kg  not covered by the license'
+
 sed 's/"B"/"BE"/' "$examples/horsebox.json" > trip.json
 expect_exit 0 "$PROGRAM" check "$examples/rules.json" trip.json
 expect_text out 'Verdict: allowed'
