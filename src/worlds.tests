@@ -1,0 +1,120 @@
+// Random rulebooks and trips. They have few names, tiny weights and dates around February 29, so
+// that values often land on a boundary.
+import random { Rng }
+import time { Date }
+import ./limits { Comparison, Limit, Measure }
+import ./rulebook { Category, Code, Definitions, Grant, OlderRule, Rulebook }
+import ./trip { Driver, LicenseLine, Trailer, Trip, Vehicle }
+
+const category_names: List<Text> = ["A", "B", "C", "D"]
+const code_names: List<Text> = ["1", "2"]
+const circumstances: List<Text> = ["glasses", "automatic"]
+
+// Past these, no weight or date changes a verdict in any of these worlds.
+pub const last_telling_number = 40
+pub const last_telling_day = Date { year: 2006, month: 12, day: 31 }
+
+pub fn world(seed: Int) -> (Rulebook, Trip) {
+  var rng = random.new(u64(seed))
+  book = any_rulebook(edit rng)
+  (book, any_trip(edit rng))
+}
+
+fn pick<T: Copy>(edit rng: Rng, choices: [T]) -> T { choices[rng.below(choices.size)] }
+
+fn few_of(edit rng: Rng, names: [Text]) -> List<Text> { names.filter(_ => rng.below(4) == 0) }
+
+fn any_date(edit rng: Rng, year: Int) -> Date {
+  Date.of(year, 2, 27)?.plus_days(rng.below(4)) else panic("that's a date")
+}
+
+fn any_limits(edit rng: Rng) -> List<Limit> {
+  List.filled_by(rng.below(3), _ => {
+    measure = pick(edit rng, Measure.all)
+    comparison = pick(edit rng, Comparison.all)
+    other = pick(edit rng, Measure.all)
+    if rng.below(4) == 0 and other.is_weight == measure.is_weight {
+      return Limit { measure, comparison, bound: :measured(other) }
+    }
+
+    Limit { measure, comparison, bound: :fixed(rng.below(12)) }
+  })
+}
+
+fn any_older_rule(edit rng: Rng) -> OlderRule {
+  OlderRule {
+    name: "old times",
+    holders_of: pick(edit rng, category_names),
+    issued_from: if rng.below(2) == 0 { any_date(edit rng, 2001) } else { none },
+    issued_before: any_date(edit rng, 2002),
+    grants: List.filled_by(1 + rng.below(2), _ => Grant {
+      category: pick(edit rng, category_names),
+      codes: few_of(edit rng, code_names),
+    }),
+    min_age: if rng.below(2) == 0 { u8(rng.below(6)) } else { none },
+  }
+}
+
+fn any_rulebook(edit rng: Rng) -> Rulebook {
+  var definitions = Definitions { categories: Map() }
+  for name in category_names {
+    definitions.categories[name] = Category {
+      min_age: u8(rng.below(6)),
+      vehicle: any_limits(edit rng),
+      trailers: List.filled_by(rng.below(3), _ => any_limits(edit rng)),
+      implies: few_of(edit rng, category_names),
+    }
+  }
+
+  for name in code_names {
+    definitions.codes[name] = Code {
+      meaning: "a code",
+      limits: any_limits(edit rng),
+      needs: few_of(edit rng, circumstances),
+    }
+  }
+
+  definitions.older_rules = List.filled_by(rng.below(4), _ => any_older_rule(edit rng))
+  Rulebook.new(definitions) catch _ { panic("every name is defined") }
+}
+
+fn any_line(edit rng: Rng) -> LicenseLine {
+  year = 2001 + rng.below(2)
+  LicenseLine {
+    category: pick(edit rng, category_names),
+    issued: any_date(edit rng, year),
+    codes: few_of(edit rng, code_names),
+  }
+}
+
+fn any_trip(edit rng: Rng) -> Trip {
+  year = 2003 + rng.below(3)
+  Trip {
+    date: any_date(edit rng, year),
+    driver: Driver {
+      born: any_date(edit rng, 2000),
+      license: List.filled_by(1 + rng.below(3), _ => any_line(edit rng)),
+      codes: if rng.below(2) == 0 { few_of(edit rng, code_names) } else { [] },
+    },
+    vehicle: Vehicle {
+      max_kg: 3 + rng.below(6),
+      empty_kg: 1 + rng.below(3),
+      load_kg: rng.below(4),
+      passenger_seats: u16(rng.below(10)),
+      tows_braked_kg: rng.below(9),
+      tows_unbraked_kg: rng.below(6),
+      train_max_kg: if rng.below(2) == 0 { rng.below(14) } else { none },
+    },
+    trailer: if rng.below(3) == 0 {
+      none
+    } else {
+      Trailer {
+        max_kg: 2 + rng.below(6),
+        empty_kg: 1 + rng.below(2),
+        load_kg: rng.below(3),
+        has_brakes: rng.below(2) == 0,
+      }
+    },
+    circumstances: Set.of(circumstances.filter(_ => rng.below(2) == 0)),
+  }
+}
