@@ -3,7 +3,7 @@ import ./entitlement { Papers, Terms }
 import ./rights { rights_of }
 import ./rulebook { Rulebook }
 import ./towing { LoadCheck }
-import ./trip { Trip }
+import ./trip { Trailer, Trip, Vehicle }
 
 pub table Verdict            | is_covered: Bool | is_overloaded: Bool | words: Str {
   allowed                    | true             | false               | "allowed"
@@ -39,6 +39,15 @@ fn entitlement_of(book: Rulebook, papers: Papers) -> Entitlement {
 
 // Fails if the license has a category or a code that the rules don't define.
 pub fn decide(book: Rulebook, trip: Trip) -> Decision {
+  claim if succeeds {
+    result.verdict.is_overloaded == not towing.obeys_plates(trip.vehicle, trip.trailer)
+  }
+
+  // No license makes an overloaded trip allowed, and none is allowed without a license.
+  claim if succeeds and result.verdict is :allowed {
+    towing.obeys_plates(trip.vehicle, trip.trailer) and not trip.driver.license.is_empty()
+  }
+
   entitlement = entitlement_of(book, Papers.of(trip))
   is_covered = not entitlement.covering.is_empty()
   Decision {
@@ -46,4 +55,30 @@ pub fn decide(book: Rulebook, trip: Trip) -> Decision {
     entitlement,
     loads: towing.load_checks(trip.vehicle, trip.trailer),
   }
+}
+
+// Two trips that differ only in their loads get the same license test: the same outcome, the same
+// rights and the same categories.
+pub proof fn loads_never_change_the_license_test(book: Rulebook, a: Trip, b: Trip) {
+  require differ_only_in_loads(a, b)
+
+  claim license_test(book, a) == license_test(book, b)
+}
+
+// What `decide` says about the license, or none if it fails. This is only for the proof above.
+fn license_test(book: Rulebook, trip: Trip) -> (Bool, Entitlement)? {
+  decision = decide(book, trip) catch _ { return none }
+  (decision.verdict.is_covered, decision.entitlement)
+}
+
+spec fn differ_only_in_loads(a: Trip, b: Trip) -> Bool {
+  a.date == b.date
+    and a.driver == b.driver
+    and identical(a.circumstances, b.circumstances)
+    and a.vehicle == Vehicle { ..b.vehicle, load_kg: a.vehicle.load_kg }
+    and match (a.trailer, b.trailer) {
+      (some(one), some(other)) => one == Trailer { ..other, load_kg: one.load_kg }
+      (none, none) => true
+      else => false
+    }
 }
