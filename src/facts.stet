@@ -2,7 +2,7 @@
 // all: kilograms, seats, a day's number, or 0 and 1 for no and yes.
 import time { Date }
 import ./rulebook { Rulebook }
-import ./trip { Seats, Trip, max_weight }
+import ./trip { Driver, Seats, Trailer, Trip, Vehicle, max_weight }
 
 pub type Fact =
   | vehicle_max
@@ -89,6 +89,11 @@ fn earliest_issue(book: Rulebook, trip: Trip, line: Size) -> Date {
 
 // Returns the trip with this fact set to a value, which has to be within its extremes.
 pub fn Fact.set(self, trip: Trip, value: Int) -> Trip {
+  require self is not :circumstance(_) | :trailer_brakes or 0 <= value <= 1
+
+  claim @value(result) == value
+  claim agree_except_in(self, trip, result)
+
   var changed = trip
   match self {
     :vehicle_max => changed.vehicle.max_kg = value
@@ -111,6 +116,46 @@ pub fn Fact.set(self, trip: Trip, value: Int) -> Trip {
   }
 
   changed
+}
+
+// Goes through every field of two trips. They may differ only in the one that the fact names.
+pub spec fn agree_except_in(fact: Fact, a: Trip, b: Trip) -> Bool {
+  (fact is :date or a.date == b.date)
+    and drivers_agree_except_in(fact, a.driver, b.driver)
+    and vehicles_agree_except_in(fact, a.vehicle, b.vehicle)
+    and trailers_agree_except_in(fact, a.trailer, b.trailer)
+    and every name: Text {
+      fact == :circumstance(name) or a.circumstances.has(name) == b.circumstances.has(name)
+    }
+}
+
+spec fn drivers_agree_except_in(fact: Fact, a: Driver, b: Driver) -> Bool {
+  a.born == b.born
+    and a.codes == b.codes
+    and a.license.size == b.license.size
+    and every i in 0..a.license.size {
+      a.license[i].category == b.license[i].category
+        and a.license[i].codes == b.license[i].codes
+        and ((fact is :issued(line) and line == i) or a.license[i].issued == b.license[i].issued)
+    }
+}
+
+spec fn vehicles_agree_except_in(fact: Fact, a: Vehicle, b: Vehicle) -> Bool {
+  (fact is :vehicle_max or a.max_kg == b.max_kg)
+    and (fact is :vehicle_empty or a.empty_kg == b.empty_kg)
+    and (fact is :vehicle_load or a.load_kg == b.load_kg)
+    and (fact is :passenger_seats or a.passenger_seats == b.passenger_seats)
+    and (fact is :tows_braked or a.tows_braked_kg == b.tows_braked_kg)
+    and (fact is :tows_unbraked or a.tows_unbraked_kg == b.tows_unbraked_kg)
+    and (fact is :train_max or a.train_max_kg == b.train_max_kg)
+}
+
+spec fn trailers_agree_except_in(fact: Fact, one: Trailer?, other: Trailer?) -> Bool {
+  (some(a), some(b)) = (one, other) else return one is none and other is none
+  a.empty_kg == b.empty_kg
+    and (fact is :trailer_max or a.max_kg == b.max_kg)
+    and (fact is :trailer_load or a.load_kg == b.load_kg)
+    and (fact is :trailer_brakes or a.has_brakes == b.has_brakes)
 }
 
 pub fn Fact.is_weight(self) -> Bool {

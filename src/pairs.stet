@@ -1,7 +1,7 @@
 // Teaching pairs: two trips that are one step apart in one fact, on opposite sides of a limit.
 import ./decision { Decision, Verdict, decide }
 import ./entitlement { Condition, Papers, Requirement }
-import ./facts { Fact, facts_of }
+import ./facts { Fact, agree_except_in, facts_of }
 import ./rights { Right }
 import ./rulebook { Rulebook }
 import ./towing { LoadRule }
@@ -23,20 +23,56 @@ pub data Pair {
 // allowed trip, they show the limits that it would reach first. For any other, they show what would
 // get it through a test that it fails. It fails when `decide` does.
 pub fn teaching_pairs(book: Rulebook, trip: Trip) -> List<Pair> {
+  claim if succeeds {
+    every pair in result { is_sound(book, trip, pair) }
+  }
+
   decision = decide(book, trip)
   conditions = conditions_of(decision)
 
   var pairs = List<Pair>()
   for fact in facts_of(book, trip) {
+    invariant every pair in pairs { is_sound(book, trip, pair) }
+
     if decision.verdict is not :allowed and passes(decision.verdict, fact) { continue }
     (least, greatest) = fact.extremes(book, trip)
     for end in [least, greatest] {
+      invariant every pair in pairs { is_sound(book, trip, pair) }
+
       steps = steps_toward(trip, fact, end, conditions)
       if first_pair(book, trip, fact, steps) is some(pair) { pairs.push(pair) }
     }
   }
 
   pairs.sorted_by(pair => rank(pair, trip))
+}
+
+// Both examples are the given trip but for one fact, in which they're one step apart. Each has the
+// verdict that `decide` gives it, and those differ. One meets the pair's limit, and the other
+// doesn't.
+spec fn is_sound(book: Rulebook, trip: Trip, pair: Pair) -> Bool {
+  within = pair.within
+  beyond = pair.beyond
+  agree_except_in(pair.fact, trip, within.trip)
+    and agree_except_in(pair.fact, trip, beyond.trip)
+    and (pair.fact.value(within.trip) - pair.fact.value(beyond.trip)).abs() == 1
+    and is_judged(book, within)
+    and is_judged(book, beyond)
+    and within.verdict != beyond.verdict
+    and meets(within.trip, pair.limit)
+    and not meets(beyond.trip, pair.limit)
+}
+
+spec fn meets(trip: Trip, limit: DecidingLimit) -> Bool {
+  match limit {
+    :license(_, requirement) => requirement.condition.is_met(Papers.of(trip))
+    :load(rule) => rule.is_met(trip.vehicle, trip.trailer)
+  }
+}
+
+spec fn is_judged(book: Rulebook, given: Example) -> Bool {
+  decision = decide(book, given.trip) catch _ { return false }
+  decision.verdict == given.verdict
 }
 
 // Pairs with an allowed side come first. Among them weights do, and then the nearest.
@@ -101,6 +137,8 @@ fn find_step(least: Int, greatest: Int, is_met: fn(Int) -> Bool) -> Int? {
 }
 
 fn first_pair(book: Rulebook, trip: Trip, fact: Fact, steps: [Int]) -> Pair? {
+  claim if succeeds and result is some(pair) { is_sound(book, trip, pair) }
+
   for step in steps {
     lower = example(book, fact.set(trip, step))
     upper = example(book, fact.set(trip, step + 1))
