@@ -1,5 +1,5 @@
 // The library's main question: may this driver make this trip?
-import ./entitlement { Papers, Terms }
+import ./entitlement { Papers, Terms, permits }
 import ./rights { rights_of }
 import ./rulebook { Rulebook }
 import ./towing { LoadCheck }
@@ -29,6 +29,11 @@ pub data Entitlement {
 pub data Decision { verdict: Verdict, entitlement: Entitlement, loads: List<LoadCheck> }
 
 fn entitlement_of(book: Rulebook, papers: Papers) -> Entitlement {
+  claim if succeeds {
+    result.covering.is_empty()
+      == not rights_of(book, papers.driver).any(right => permits(book, right, papers))
+  }
+
   terms = rights_of(book, papers.driver).map(right => Terms.of(book, papers.driver, right))
   Entitlement {
     covering: terms.filter(each => each.are_met(papers)),
@@ -39,6 +44,11 @@ fn entitlement_of(book: Rulebook, papers: Papers) -> Entitlement {
 
 // Fails if the license has a category or a code that the rules don't define.
 pub fn decide(book: Rulebook, trip: Trip) -> Decision {
+  claim if succeeds {
+    result.verdict.is_covered
+      == rights_of(book, trip.driver).any(right => permits(book, right, Papers.of(trip)))
+  }
+
   claim if succeeds {
     result.verdict.is_overloaded == not towing.obeys_plates(trip.vehicle, trip.trailer)
   }

@@ -17,7 +17,14 @@ pub fn Papers.of(trip: Trip) -> Papers {
   }
 }
 
-pub fn Papers.age(self) -> Int { @driver.born.months_until(@date) / 12 }
+pub fn Papers.age(self) -> Int {
+  spec born = @driver.born
+  spec has_had_birthday =
+    @date.month > born.month or (@date.month == born.month and @date.day >= born.day)
+  claim if born <= @date { result == @date.year - born.year - Int(not has_had_birthday) }
+
+  @driver.born.months_until(@date) / 12
+}
 
 // Each of these changes its answer at most once as any one fact of a trip grows. The search for
 // teaching pairs depends on that.
@@ -50,31 +57,102 @@ pub data Terms {
 
 // The right has to be one that `rights_of` gave for this rulebook and driver.
 pub fn Terms.of(book: Rulebook, driver: Driver, take right: Right) -> Terms {
+  require right.line < driver.license.size
+
+  claim result.right == old right
+  claim every papers: Papers {
+    if result.are_met(papers) returns is_met {
+      if papers.driver == driver { is_met == permits(book, old right, papers) }
+    }
+  }
+
   category = book.categories[right.category]
-  var conditions = List<Condition>(), min_age = category.min_age
-  if right.older_rule is some(position) {
-    rule = book.older_rules[position]
-    if rule.issued_from is some(first) { conditions.push(:issued_from(right.line, first)) }
-    conditions.push(:issued_before(right.line, rule.issued_before))
-    min_age = rule.min_age else min_age
-  }
-
-  conditions.push(:min_age(min_age))
-  for limit in category.vehicle { conditions.push(:limit(limit)) }
-
-  var requirements = conditions.map(condition => Requirement { condition })
-  for name in right.codes(driver) {
-    code = book.codes[name]
-    for limit in code.limits {
-      requirements.push(Requirement { condition: :limit(limit), code: name })
-    }
-
-    for need in code.needs {
-      requirements.push(Requirement { condition: :circumstance(need), code: name })
-    }
-  }
-
+  requirements = time_requirements(book, right, category.min_age)
+    + limit_requirements(category.vehicle, none)
+    + code_requirements(book, right.codes(driver))
   Terms { right, requirements, trailers: category.trailers }
+}
+
+// The minimum age, and an older rule's period.
+fn time_requirements(book: Rulebook, right: Right, min_age: Age) -> List<Requirement> {
+  claim every papers: Papers {
+    if papers.driver.license.get(right.line) is some(line) {
+      all_met(result, papers) == is_in_time(book, right, line.issued, min_age, papers.age())
+    }
+  }
+
+  position = right.older_rule else return [Requirement { condition: :min_age(min_age) }]
+  rule = book.older_rules[position]
+  before = Requirement { condition: :issued_before(right.line, rule.issued_before) }
+  age = Requirement { condition: :min_age(rule.min_age else min_age) }
+  first = rule.issued_from else return [before, age]
+  [Requirement { condition: :issued_from(right.line, first) }, before, age]
+}
+
+fn limit_requirements(limits: [Limit], code: Text?) -> List<Requirement> {
+  claim every papers: Papers { all_met(result, papers) == meets_all(limits, papers) }
+
+  limits.map(limit => Requirement { condition: :limit(limit), code })
+}
+
+fn need_requirements(needs: [Text], code: Str) -> List<Requirement> {
+  claim every papers: Papers {
+    all_met(result, papers) == needs.all(need => papers.circumstances.has(need))
+  }
+
+  needs.map(need => Requirement { condition: :circumstance(need), code })
+}
+
+fn code_requirements(book: Rulebook, names: [Text]) -> List<Requirement> {
+  claim every papers: Papers {
+    all_met(result, papers) == names.all(name => obeys_code(book, name, papers))
+  }
+
+  var requirements = List<Requirement>()
+  for done, name in names {
+    invariant every papers: Papers {
+      all_met(requirements, papers) == names[..done].all(each => obeys_code(book, each, papers))
+    }
+
+    code = book.codes[name]
+    requirements.append(limit_requirements(code.limits, name))
+    requirements.append(need_requirements(code.needs, name))
+  }
+
+  requirements
+}
+
+spec fn all_met(requirements: [Requirement], papers: Papers) -> Bool {
+  every requirement in requirements { requirement.condition.is_met(papers) }
+}
+
+// What it means for a right to cover a trip, read straight from the rulebook.
+pub spec fn permits(book: Rulebook, right: Right, papers: Papers) -> Bool {
+  line = papers.driver.license.get(right.line) else return false
+  category = book.categories.get(right.category) else return false
+  is_in_time(book, right, line.issued, category.min_age, papers.age())
+    and meets_all(category.vehicle, papers)
+    and (papers.ratings.trailer_max_kg is none
+      or any option in category.trailers { meets_all(option, papers) })
+    and (every name in papers.driver.codes { obeys_code(book, name, papers) })
+    and (every name in line.codes { obeys_code(book, name, papers) })
+    and (every name in right.granted_codes { obeys_code(book, name, papers) })
+}
+
+spec fn is_in_time(book: Rulebook, right: Right, issued: Date, min_age: Age, age: Int) -> Bool {
+  position = right.older_rule else return age >= min_age
+  rule = book.older_rules.get(position) else return false
+  if rule.issued_from is some(first) and issued < first { return false }
+  issued < rule.issued_before and age >= (rule.min_age else min_age)
+}
+
+spec fn meets_all(limits: [Limit], papers: Papers) -> Bool {
+  every limit in limits { limit.is_met(papers.ratings) }
+}
+
+spec fn obeys_code(book: Rulebook, name: Str, papers: Papers) -> Bool {
+  code = book.codes.get(name) else return false
+  meets_all(code.limits, papers) and (every need in code.needs { papers.circumstances.has(need) })
 }
 
 pub fn Terms.are_met(self, papers: Papers) -> Bool {
@@ -93,5 +171,5 @@ pub fn Terms.relied_on(self, papers: Papers) -> List<Requirement> {
   if papers.ratings.trailer_max_kg is none { return @requirements }
   option = @trailers.first_where(limits => limits.all(limit => limit.is_met(papers.ratings)))
     else panic("a covered trailer fits an option")
-  @requirements + option.map(limit => Requirement { condition: :limit(limit) })
+  @requirements + limit_requirements(option, none)
 }

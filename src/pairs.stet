@@ -170,6 +170,8 @@ fn load_limit(beyond: Trip) -> DecidingLimit {
 
 // Every right that covers one trip falls short of the other. This names what the first one lacks.
 fn license_limit(book: Rulebook, within: Trip, beyond: Trip) -> DecidingLimit {
+  claim if succeeds { meets(within, result) and not meets(beyond, result) }
+
   decision = decide(book, within)
   terms = decision.entitlement.covering.first() else panic("a covered trip has a right")
   relied_on = terms.relied_on(Papers.of(within))

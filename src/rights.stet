@@ -45,6 +45,13 @@ fn kept_rights(book: Rulebook, line: Size, held: Str) -> List<Right> {
 
 // A code follows a category into all that it implies or keeps, so there's no way around it.
 pub fn Right.codes(self, driver: Driver) -> List<Text> {
+  claim every name: Text {
+    result.has(name)
+      == (driver.codes.has(name)
+        or driver.license[@line].codes.has(name)
+        or @granted_codes.has(name))
+  }
+
   var codes = List<Text>()
   for name in driver.codes + driver.license[@line].codes + @granted_codes {
     codes.push_unique(name)
