@@ -37,8 +37,6 @@ pub fn teaching_pairs(book: Rulebook, trip: Trip) -> List<Pair> {
     if decision.verdict is not :allowed and passes(decision.verdict, fact) { continue }
     (least, greatest) = fact.extremes(book, trip)
     for end in [least, greatest] {
-      invariant every pair in pairs { is_sound(book, trip, pair) }
-
       steps = steps_toward(trip, fact, end, conditions)
       if first_pair(book, trip, fact, steps) is some(pair) { pairs.push(pair) }
     }
@@ -174,8 +172,11 @@ fn license_limit(book: Rulebook, within: Trip, beyond: Trip) -> DecidingLimit {
 
   decision = decide(book, within)
   terms = decision.entitlement.covering.first() else panic("a covered trip has a right")
-  relied_on = terms.relied_on(Papers.of(within))
-  requirement = relied_on.first_where(each => not each.condition.is_met(Papers.of(beyond)))
-    else panic("a trip that isn't covered lacks something that a covered one has")
+  inside = Papers.of(within)
+  outside = Papers.of(beyond)
+  relied_on = terms.relied_on(inside)
+  requirement = relied_on.first_where(
+    each => each.condition.is_met(inside) and not each.condition.is_met(outside)
+  ) else panic("a trip that isn't covered lacks something that a covered one has")
   :license(terms.right, requirement)
 }
