@@ -11,7 +11,7 @@ import ./wording
 pub fn lesson(book: Rulebook, trip: Trip) -> List<Text> {
   found = teaching_pairs(book, trip)
   if found.is_empty() {
-    return ["There is no teaching pair, because no one limit decides this trip."]
+    return ["There is no teaching pair: none of the facts that are varied decides this trip alone."]
   }
 
   var lines = List<Text>()
