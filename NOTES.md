@@ -18,3 +18,25 @@
    vehicle, the trailer, my age and every restriction code.
 5. An older rule protects only licenses issued in its period, and never takes a right away.
 6. The two examples of a teaching pair differ in one fact, and get two different verdicts.
+
+## Other rules
+- A weight is a whole number of kilograms up to 1,000,000,000. An empty weight is from 1 kg to the
+  permitted maximum. Seats go up to 65,535, and a minimum age up to 255.
+- A plate or a towing limit includes its boundary. The vehicle and the trailer are weighed apart,
+  so nose weight and axle limits play no part. The train limit applies only with a trailer.
+- With no trailer, `trailer_max` is 0 and `combined_max` is the vehicle's permitted maximum.
+- One right has to cover the whole trip. C1 for the van and BE for the trailer don't add up.
+- A line's codes restrict all that it implies or keeps, and a grant's codes all that it implies.
+- Someone born on February 29 comes of age on March 1 in other years.
+- A trip dated before a category was issued is bad input, and so is an issue before the driver's
+  birth. Licenses don't expire.
+- Names are compared exactly. A circumstance that no code needs is ignored.
+- An explanation names one covering right, preferring today's rules. A refusal lists each right in
+  force, and an older rule from another period only if it would have covered the trip.
+- For the license test, pairs vary the permitted maximums, the vehicle's empty weight, the seats,
+  the trip's day, an issue date or a circumstance. For the load test, they vary a load, a towing
+  limit or the brakes. They never add or remove a trailer, a category or a code.
+- An allowed trip gets pairs for both tests, and any other trip only for the tests that it fails.
+  Each fact gives its nearest pair in each direction. Pairs with an allowed side come first, then
+  weights before other facts, then the nearest.
+- A pair never moves an issue date to before the driver was old enough for that category.
