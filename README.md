@@ -108,6 +108,7 @@ These hold for every rulebook and trip for which the library gives an answer.
 
 - Finding a driver's rights, through implied categories and older rules, and that the search finds
   the nearest pair for each fact. Both are compared with a plain model on random rulebooks.
+- That a pair's step is one kilogram, seat or day, or a yes against a no.
 - That the list of fitting categories is the right one.
 - That valid input gets an answer, and not a refusal or a crash.
 - Reading the files, limits included, and all the wording.

@@ -9,6 +9,11 @@ import ./trip { Driver, Trip }
 pub data Papers { date: Date, driver: Driver, ratings: Ratings, circumstances: Set<Text> }
 
 pub fn Papers.of(trip: Trip) -> Papers {
+  // The claims about coverage are stated on papers, so they rest on these being the trip's own.
+  claim result.date == trip.date, result.driver == trip.driver
+  claim identical(result.circumstances, trip.circumstances)
+  claim result.ratings == Ratings.of(trip.vehicle, trip.trailer)
+
   Papers {
     date: trip.date,
     driver: trip.driver,
