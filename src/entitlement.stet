@@ -23,12 +23,9 @@ pub fn Papers.of(trip: Trip) -> Papers {
 }
 
 pub fn Papers.age(self) -> Int {
-  spec born = @driver.born
-  spec has_had_birthday =
-    @date.month > born.month or (@date.month == born.month and @date.day >= born.day)
-  claim if born <= @date { result == @date.year - born.year - Int(not has_had_birthday) }
+  claim result == @driver.age_on(@date)
 
-  @driver.born.months_until(@date) / 12
+  @driver.age_on(@date)
 }
 
 // Each of these changes its answer at most once as any one fact of a trip grows. The search for

@@ -83,7 +83,7 @@ fn earliest_issue(book: Rulebook, trip: Trip, line: Size) -> Date {
     }
   }
 
-  birthday = trip.driver.born.plus_months(12 * Int(age)) else return held.issued
+  birthday = trip.driver.birthday(age) else return held.issued
   min(birthday, held.issued)
 }
 

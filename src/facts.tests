@@ -51,3 +51,16 @@ test "an issue date goes back only to when the driver was old enough" {
   trip.driver.license[1].issued = day("1980-01-01")
   expect earliest_issue(book, trip, 1) == day("1980-01-01")
 }
+
+test "someone born on February 29 isn't old enough for an issue until March 1" {
+  var trip = trip_of([line("C", "2026-01-01")], van(8000))
+  trip.driver.born = day("2000-02-29")
+  expect earliest_issue(classroom(), trip, 0) == day("2021-03-01")
+}
+
+test "an issue date doesn't go back if the driver is never old enough" {
+  var trip = trip_of([], van(8000))
+  trip.date = day("9999-12-31")
+  trip.driver = Driver { born: day("9990-01-01"), license: [line("C", "9995-01-01")] }
+  expect earliest_issue(classroom(), trip, 0) == day("9995-01-01")
+}

@@ -51,5 +51,27 @@ pub fn Vehicle.actual_kg(self) -> Int { @empty_kg + @load_kg }
 
 pub fn Trailer.actual_kg(self) -> Int { @empty_kg + @load_kg }
 
+pub fn Driver.age_on(self, date: Date) -> Int {
+  spec has_had_birthday =
+    date.month > @born.month or (date.month == @born.month and date.day >= @born.day)
+  claim if @born <= date { result == date.year - @born.year - Int(not has_had_birthday) }
+
+  @born.months_until(date) / 12
+}
+
+// Returns the first day on which the driver has this age, or none if that's after the year 9999.
+pub fn Driver.birthday(self, age: u8) -> Date? {
+  claim if result is some(first) { @born <= first }
+  claim every date: Date {
+    if @born <= date {
+      (@age_on(date) >= age) == (result is some(first) and first <= date)
+    }
+  }
+
+  // Only February 29 can be missing from a year.
+  year = @born.year + Int(age)
+  Date.of(year, @born.month, @born.day) else Date.of(year, 3, 1)
+}
+
 // Reads a trip from JSON. An unknown field is refused, since it may be a misspelled limit.
 pub fn Trip.parse(source: [u8]) -> Trip { json.decode_strict<Trip>(source) }
