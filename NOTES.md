@@ -8,6 +8,9 @@
   A driver of 19 who holds C (21) may drive what C1 (18) covers.
 - **Should a trip that is wrong in two ways get teaching pairs?** For now, if no single fact can
   change the license test or the load test, there is no deciding limit and so no pair.
+- **May a pair use an issue date after an older rule's lower age has ended, and before the driver
+  reaches today's?** For now it may, if the driver was old enough during that rule's period.
+  Otherwise a driver of 19 who just missed "C at 18" wouldn't get the pair at its last day.
 
 ## Rules that must always hold
 1. A weight limit is exact to the kilogram, and its boundary is included or excluded as the table
@@ -18,6 +21,8 @@
    vehicle, the trailer, my age and every restriction code.
 5. An older rule protects only licenses issued in its period, and never takes a right away.
 6. The two examples of a teaching pair differ in one fact, and get two different verdicts.
+7. A pair never moves an issue date to before the driver was old enough for that category, by the
+   age that the license test uses.
 
 ## Other rules
 - A weight is a whole number of kilograms up to 1,000,000,000. An empty weight is from 1 kg to the
@@ -39,4 +44,5 @@
 - An allowed trip gets pairs for both tests, and any other trip only for the tests that it fails.
   Each fact gives its nearest pair in each direction. Pairs with an allowed side come first, then
   weights before other facts, then the nearest.
-- A pair never moves an issue date to before the driver was old enough for that category.
+- An older rule's `min_age` makes a driver old enough for a category on the license only if the rule
+  is for its holders and gives that category too, and only from a day in the rule's period.

@@ -1,4 +1,5 @@
-import ./samples { classroom, classroom_rules, day, line, trailer, trip_of, van }
+import ./rulebook { Definitions, Grant }
+import ./samples { classroom, day, line, trailer, trip_of, van }
 import ./trip { Vehicle }
 
 fn trip_with_every_fact() -> Trip {
@@ -40,27 +41,59 @@ test "each fact can be set to its extremes, and no other fact moves" {
   }
 }
 
+// The earliest issue of C, whose minimum age is 21, with one more older rule in the classroom's.
+fn earliest_lorry_issue(
+  rule: OlderRule?,
+  born: Str = "1970-03-15",
+  issued: Str = "2026-01-01",
+) -> Text {
+  book = classroom()
+  var older_rules = copy book.older_rules
+  if rule is some(added) { older_rules.push(added) }
+  extended =
+    Rulebook.new(Definitions { categories: book.categories, codes: book.codes, older_rules })
+  "{earliest_issue(extended, Driver { born: day(born), license: [line("C", issued)] }, 0)}"
+}
+
+fn lorries_at_18() -> OlderRule {
+  OlderRule {
+    name: "young lorry drivers",
+    holders_of: "C",
+    issued_before: day("2013-01-19"),
+    grants: [Grant { category: "C" }],
+    min_age: 18,
+  }
+}
+
 test "an issue date goes back only to when the driver was old enough" {
-  var trip = trip_with_every_fact()
-  expect earliest_issue(classroom(), trip, 1) == day("1991-03-15")
+  expect earliest_lorry_issue(none) == "1991-03-15"
+  expect earliest_lorry_issue(lorries_at_18()) == "1988-03-15"
+  expect earliest_lorry_issue(OlderRule { ..lorries_at_18(), min_age: 25 }) == "1991-03-15"
+  expect earliest_lorry_issue(lorries_at_18(), issued: "1980-01-01") == "1980-01-01"
+}
 
-  lower_age = `"holders_of": "C", "min_age": 18`
-  book = Rulebook.parse(classroom_rules.replace(`"holders_of": "BE"`, lower_age))
-  expect earliest_issue(book, trip, 1) == day("1988-03-15")
+test "an older rule's age counts only for its holders, and for a category that it gives" {
+  rule = lorries_at_18()
+  expect earliest_lorry_issue(OlderRule { ..rule, holders_of: "B" }) == "1991-03-15"
+  expect earliest_lorry_issue(OlderRule { ..rule, grants: [Grant { category: "BE-old" }] })
+    == "1991-03-15"
+  expect earliest_lorry_issue(OlderRule { ..rule, grants: [Grant { category: "CE" }] })
+    == "1988-03-15"
+}
 
-  trip.driver.license[1].issued = day("1980-01-01")
-  expect earliest_issue(book, trip, 1) == day("1980-01-01")
+test "an older rule's age counts only in its period" {
+  rule = lorries_at_18()
+  expect earliest_lorry_issue(OlderRule { ..rule, issued_before: day("1988-03-15") })
+    == "1991-03-15"
+  expect earliest_lorry_issue(OlderRule { ..rule, issued_before: day("1988-03-16") })
+    == "1988-03-15"
+  expect earliest_lorry_issue(OlderRule { ..rule, issued_from: day("1990-01-01") }) == "1990-01-01"
 }
 
 test "someone born on February 29 isn't old enough for an issue until March 1" {
-  var trip = trip_of([line("C", "2026-01-01")], van(8000))
-  trip.driver.born = day("2000-02-29")
-  expect earliest_issue(classroom(), trip, 0) == day("2021-03-01")
+  expect earliest_lorry_issue(none, born: "2000-02-29") == "2021-03-01"
 }
 
 test "an issue date doesn't go back if the driver is never old enough" {
-  var trip = trip_of([], van(8000))
-  trip.date = day("9999-12-31")
-  trip.driver = Driver { born: day("9990-01-01"), license: [line("C", "9995-01-01")] }
-  expect earliest_issue(classroom(), trip, 0) == day("9995-01-01")
+  expect earliest_lorry_issue(none, born: "9990-01-01", issued: "9995-01-01") == "9995-01-01"
 }

@@ -1,9 +1,9 @@
-import ./samples { classroom, day, line, trailer, trip_of, van }
+import ./samples { classroom, classroom_rules, day, line, trailer, trip_of, van }
 import ./trip { Trailer, Vehicle }
 
 // Each pair as its fact, the value within the limit, and the value beyond it.
-fn summary(trip: Trip) -> List<(Fact, Int, Int)> {
-  teaching_pairs(classroom(), trip)
+fn summary(trip: Trip, book: Rulebook = classroom()) -> List<(Fact, Int, Int)> {
+  teaching_pairs(book, trip)
     .map(pair => (pair.fact, pair.fact.value(pair.within.trip), pair.fact.value(pair.beyond.trip)))
 }
 
@@ -74,4 +74,15 @@ test "a pair with no allowed side comes last" {
 test "there is no pair if no one limit decides" {
   expect summary(trip_of([], van(3500))) == []
   expect summary(trip_of([line("B", codes: ["78"])], van(9000))) == []
+}
+
+test "a young driver who just missed an older rule's lower age gets a pair at its end" {
+  rule = """
+    "older_rules": [\{"name": "young lorry drivers", "holders_of": "C", "min_age": 18,
+      "issued_before": "2026-09-01", "grants": [\{"category": "C"}]},
+    """
+  book = Rulebook.parse(classroom_rules.replace(`"older_rules": [`, rule))
+  var young = trip_of([line("C", "2026-10-01")], van(8000))
+  young.driver.born = day("2008-01-01")
+  expect summary(young, book).has(days(:issued(0), "2026-08-31", "2026-09-01"))
 }
