@@ -1,13 +1,12 @@
 // A slow and obvious model of the rules, which calls none of the library's logic, and the tests
 // that compare the library with it in random worlds.
+import time { Date }
 import ./decision { Verdict, decide }
 import ./explanation { explain }
-import ./facts { Fact, facts_of }
 import ./limits { Limit, Measure }
-import ./pairs { teaching_pairs }
 import ./rulebook { Rulebook }
 import ./trip { Trip }
-import ./worlds { last_telling_day, last_telling_number, world }
+import ./worlds { world }
 
 fn amount(measure: Measure, trip: Trip) -> Int {
   trailer_max = trip.trailer?.max_kg else 0
@@ -42,19 +41,21 @@ fn obeys_codes(book: Rulebook, names: [Text], trip: Trip) -> Bool {
   )
 }
 
+pub fn has_reached(age: u8, born: Date, date: Date) -> Bool {
+  (date.year, date.month, date.day) >= (born.year + Int(age), born.month, born.day)
+}
+
 // Tries every chain of implications of up to `depth` steps.
 fn category_covers(book: Rulebook, name: Str, older_age: u8?, trip: Trip, depth: Int) -> Bool {
   category = book.categories[name]
-  born = trip.driver.born
-  birthday = (born.year + Int(older_age else category.min_age), born.month, born.day)
-  is_old_enough = (trip.date.year, trip.date.month, trip.date.day) >= birthday
+  is_old_enough = has_reached(older_age else category.min_age, trip.driver.born, trip.date)
   may_tow = trip.trailer is none or category.trailers.any(option => meets_all(option, trip))
   if is_old_enough and may_tow and meets_all(category.vehicle, trip) { return true }
   depth > 0
     and category.implies.any(implied => category_covers(book, implied, older_age, trip, depth - 1))
 }
 
-fn is_covered(book: Rulebook, trip: Trip) -> Bool {
+pub fn is_covered(book: Rulebook, trip: Trip) -> Bool {
   depth = book.categories.size
   for line in trip.driver.license {
     if not obeys_codes(book, trip.driver.codes + line.codes, trip) { continue }
@@ -74,7 +75,7 @@ fn is_covered(book: Rulebook, trip: Trip) -> Bool {
   false
 }
 
-fn is_overloaded(trip: Trip) -> Bool {
+pub fn is_overloaded(trip: Trip) -> Bool {
   vehicle = trip.vehicle
   front = vehicle.empty_kg + vehicle.load_kg
   towed = trip.trailer else return front > vehicle.max_kg
@@ -85,48 +86,13 @@ fn is_overloaded(trip: Trip) -> Bool {
     or (vehicle.train_max_kg is some(most) and front + back > most)
 }
 
-fn model_verdict(book: Rulebook, trip: Trip) -> Verdict {
+pub fn model_verdict(book: Rulebook, trip: Trip) -> Verdict {
   match (is_covered(book, trip), is_overloaded(trip)) {
     (true, false) => :allowed
     (true, true) => :overloaded
     (false, false) => :not_covered
     (false, true) => :not_covered_and_overloaded
   }
-}
-
-fn passes(book: Rulebook, trip: Trip, fact: Fact) -> Bool {
-  if fact.is_about_loads() { not is_overloaded(trip) } else { is_covered(book, trip) }
-}
-
-// Walks each fact one step at a time until the outcome changes. It borrows the library's list of
-// facts and their extremes, which facts.tests checks.
-fn model_pairs(book: Rulebook, trip: Trip) -> Set<(Fact, Int, Int)> {
-  var found = Set<(Fact, Int, Int)>()
-  for fact in facts_of(book, trip) {
-    passes_now = passes(book, trip, fact)
-    if passes_now and model_verdict(book, trip) != :allowed { continue }
-
-    (least, greatest) = fact.extremes(book, trip)
-    last = min(
-      greatest,
-      if fact is :date | :issued(_) { last_telling_day.day_number() } else { last_telling_number },
-    )
-    for step in [-1, 1] {
-      var value = fact.value(trip)
-      while least <= value + step <= last {
-        if passes(book, fact.set(trip, value + step), fact) != passes_now {
-          found.add(
-            if passes_now { (fact, value, value + step) } else { (fact, value + step, value) }
-          )
-          break
-        }
-
-        value += step
-      }
-    }
-  }
-
-  found
 }
 
 test "verdicts match the model's, and each explanation supports its verdict" {
@@ -140,28 +106,6 @@ test "verdicts match the model's, and each explanation supports its verdict" {
   }
 
   expect Verdict.all.all(verdict => seen[verdict] > 500)
-}
-
-test "the pairs are exactly those that a walk finds, with the model's verdicts" {
-  var seen = Set<Fact>()
-  for seed in 0..600 {
-    (book, trip) = world(seed)
-    pairs = teaching_pairs(book, trip)
-    found = pairs.map(
-      pair => (pair.fact, pair.fact.value(pair.within.trip), pair.fact.value(pair.beyond.trip))
-    )
-    expected = model_pairs(book, trip)
-    expect (seed, Set.of(found), found.size) == (seed, expected, expected.size)
-
-    for pair in pairs {
-      expect pair.within.verdict == model_verdict(book, pair.within.trip)
-      expect pair.beyond.verdict == model_verdict(book, pair.beyond.trip)
-      seen.add(pair.fact)
-    }
-  }
-
-  // That's every fact: eleven plain ones, three license lines and two circumstances.
-  expect seen.size == 16
 }
 
 test "a code never widens a license, and another line or an older rule never narrows it" (

@@ -1,5 +1,5 @@
 import ./samples { classroom, classroom_rules, day, line, trailer, trip_of, van }
-import ./trip { Trailer, Vehicle }
+import ./trip { Driver, Trailer, Vehicle }
 
 // Each pair as its fact, the value within the limit, and the value beyond it.
 fn summary(trip: Trip, book: Rulebook = classroom()) -> List<(Fact, Int, Int)> {
@@ -85,4 +85,32 @@ test "a young driver who just missed an older rule's lower age gets a pair at it
   var young = trip_of([line("C", "2026-10-01")], van(8000))
   young.driver.born = day("2008-01-01")
   expect summary(young, book).has(days(:issued(0), "2026-08-31", "2026-09-01"))
+}
+
+test "a pair is found at the far end of a fact's range" {
+  rules = """
+    \{"categories": \{"X": \{"min_age": 9, "trailers": [["trailer_max < 1000000000"]],
+      "vehicle": ["vehicle_max < 1000000000", "passenger_seats < 65535"]}}}
+    """
+  book = Rulebook.parse(rules)
+  var trip = trip_of([line("X")], van(3500), trailer(750))
+  expect summary(trip, book).has((:vehicle_max, 999_999_999, 1_000_000_000))
+  expect summary(trip, book).has((:trailer_max, 999_999_999, 1_000_000_000))
+  expect summary(trip, book).has((:passenger_seats, 65_534, 65_535))
+
+  trip.date = day("9995-01-01")
+  trip.driver = Driver { born: day("9990-12-31"), license: [line("X", "9995-01-01")] }
+  expect summary(trip, book) == [days(:date, "9999-12-31", "9999-12-30")]
+}
+
+test "a pair is found at the heaviest load and the highest towing limits" {
+  vehicle = Vehicle { ..van(1_000_000_000), empty_kg: 1, tows_braked_kg: 1_000_000_000 }
+  towed = Trailer { ..trailer(1_000_000_000), empty_kg: 1 }
+  found = summary(trip_of([line("CE")], vehicle, towed))
+  expect found.has((:vehicle_load, 999_999_999, 1_000_000_000))
+  expect found.has((:trailer_load, 999_999_999, 1_000_000_000))
+
+  full = Trailer { ..towed, load_kg: 999_999_999, has_brakes: false }
+  expect summary(trip_of([line("CE")], vehicle, full))
+    .has((:tows_unbraked, 1_000_000_000, 999_999_999))
 }

@@ -8,7 +8,7 @@ import ./trip { Driver, LicenseLine, Trailer, Trip, Vehicle }
 
 const category_names: List<Text> = ["A", "B", "C", "D"]
 const code_names: List<Text> = ["1", "2"]
-const circumstances: List<Text> = ["glasses", "automatic"]
+pub const circumstances: List<Text> = ["glasses", "automatic"]
 
 // Past these, no weight or date changes a verdict in any of these worlds.
 pub const last_telling_number = 40

@@ -1,0 +1,172 @@
+// A slow and obvious model of the teaching pairs, which walks each fact one step at a time. It
+// shares only types with the library: it has its own list of facts, and its own idea of how far
+// each can go.
+import time { Date }
+import ./facts { Fact }
+import ./model { has_reached, is_covered, is_overloaded, model_verdict }
+import ./pairs { teaching_pairs }
+import ./rulebook { Rulebook }
+import ./trip { Kg, Trip }
+import ./worlds { circumstances, last_telling_day, last_telling_number, world }
+
+const license_weights: List<Fact> = [:vehicle_max, :trailer_max, :vehicle_empty]
+
+const load_weights: List<Fact> = [
+  :vehicle_load,
+  :trailer_load,
+  :tows_braked,
+  :tows_unbraked,
+  :train_max,
+]
+
+fn every_fact(trip: Trip) -> List<Fact> {
+  others: List<Fact> = [:passenger_seats, :date, :trailer_brakes]
+  license_weights
+    + load_weights
+    + others
+    + List.filled_by(trip.driver.license.size, line => Fact.issued(line))
+    + circumstances.map(name => Fact.circumstance(name))
+}
+
+fn passes(book: Rulebook, trip: Trip, fact: Fact) -> Bool {
+  if load_weights.has(fact) or fact == :trailer_brakes {
+    not is_overloaded(trip)
+  } else {
+    is_covered(book, trip)
+  }
+}
+
+fn between(least: Int, number: Int, greatest: Int = last_telling_number) -> Kg? {
+  if least <= number <= greatest { Kg.of(number) } else { none }
+}
+
+// Moves one fact up or down by a step. Returns none if the trip has no such fact, if the result
+// isn't a valid trip, or if it's past all that can matter in a random world.
+fn stepped(trip: Trip, fact: Fact, step: Int) -> Trip? {
+  var next = trip
+  vehicle = trip.vehicle
+  match fact {
+    :vehicle_max => next.vehicle.max_kg = try between(vehicle.empty_kg, vehicle.max_kg + step)
+    :vehicle_empty =>
+      next.vehicle.empty_kg = try between(1, vehicle.empty_kg + step, vehicle.max_kg)
+    :vehicle_load => next.vehicle.load_kg = try between(0, vehicle.load_kg + step)
+    :passenger_seats =>
+      next.vehicle.passenger_seats = u16(try between(0, Int(vehicle.passenger_seats) + step))
+    :tows_braked => next.vehicle.tows_braked_kg = try between(0, vehicle.tows_braked_kg + step)
+    :tows_unbraked =>
+      next.vehicle.tows_unbraked_kg = try between(0, vehicle.tows_unbraked_kg + step)
+    :train_max => next.vehicle.train_max_kg = try between(0, (try vehicle.train_max_kg) + step)
+    :trailer_max => {
+      edit towed = next.trailer else return none
+      towed.max_kg = try between(towed.empty_kg, towed.max_kg + step)
+    }
+    :trailer_load => {
+      edit towed = next.trailer else return none
+      towed.load_kg = try between(0, towed.load_kg + step)
+    }
+    :trailer_brakes => {
+      edit towed = next.trailer else return none
+      towed.has_brakes = step > 0
+    }
+    :circumstance(name) => if step > 0 {
+      next.circumstances.add(name)
+    } else {
+      next.circumstances.swap_remove(name)
+    }
+    :date => {
+      date = try trip.date.plus_days(step)
+      if date > last_telling_day or trip.driver.license.any(line => line.issued > date) {
+        return none
+      }
+
+      next.date = date
+    }
+    :issued(line) => {
+      issued = try trip.driver.license[line].issued.plus_days(step)
+      if issued < trip.driver.born or issued > trip.date { return none }
+      next.driver.license[line].issued = issued
+    }
+  }
+
+  if next == trip { none } else { next }
+}
+
+fn leads_to(book: Rulebook, from: Str, to: Str, depth: Int) -> Bool {
+  from == to
+    or (depth > 0
+      and book.categories[from].implies.any(next => leads_to(book, next, to, depth - 1)))
+}
+
+fn may_be_issued(book: Rulebook, category: Str, born: Date, date: Date) -> Bool {
+  has_reached(book.categories[category].min_age, born, date)
+    or book.older_rules.any(
+      rule => rule.holders_of == category
+        and (rule.issued_from else date) <= date
+        and date < rule.issued_before
+        and (rule.min_age is some(age) and has_reached(age, born, date))
+        and rule.grants.any(grant => leads_to(book, grant.category, category, book.categories.size))
+    )
+}
+
+// Says whether a line was issued before the first day that it could have been.
+fn is_too_early(book: Rulebook, trip: Trip, line: Size) -> Bool {
+  held = trip.driver.license[line]
+  born = trip.driver.born
+  not born.through(held.issued).any(date => may_be_issued(book, held.category, born, date))
+}
+
+// The distance is the number of steps from the given trip to the example that's within the limit.
+data ModelPair { fact: Fact, within: Trip, beyond: Trip, distance: Int }
+
+fn walk(book: Rulebook, trip: Trip, fact: Fact, step: Int) -> ModelPair? {
+  passes_now = passes(book, trip, fact)
+  var near = trip, distance = 0
+  loop {
+    far = try stepped(near, fact, step)
+    if passes(book, far, fact) != passes_now {
+      if step < 0 and fact is :issued(line) and is_too_early(book, far, line) { return none }
+      if passes_now {
+        return ModelPair { fact, within: near, beyond: far, distance }
+      }
+
+      return ModelPair { fact, within: far, beyond: near, distance: distance + 1 }
+    }
+
+    near = far
+    distance += 1
+  }
+}
+
+fn model_pairs(book: Rulebook, trip: Trip) -> List<ModelPair> {
+  every_fact(trip)
+    .filter(fact => model_verdict(book, trip) == :allowed or not passes(book, trip, fact))
+    .flat_map(fact => [-1, 1].filter_map(step => walk(book, trip, fact, step)))
+}
+
+test "the pairs are exactly those that a walk finds, in order, with the model's verdicts" {
+  set_time_limit(120s)
+  var seen = Set<Fact>()
+  for seed in 0..600 {
+    (book, trip) = world(seed)
+    var unmatched = model_pairs(book, trip), ranks = List<(Bool, Bool, Int)>()
+    for pair in teaching_pairs(book, trip) {
+      position = unmatched.find_where(
+        walked => (walked.fact, walked.within, walked.beyond)
+          == (pair.fact, pair.within.trip, pair.beyond.trip)
+      ) else panic("world {seed} has a pair in {pair.fact} that no walk finds")
+      expect pair.within.verdict == model_verdict(book, pair.within.trip)
+      expect pair.beyond.verdict == model_verdict(book, pair.beyond.trip)
+
+      is_weight = (license_weights + load_weights).has(pair.fact)
+      ranks.push((pair.within.verdict != :allowed, not is_weight, unmatched[position].distance))
+      unmatched.remove(position)
+      seen.add(pair.fact)
+    }
+
+    expect (seed, unmatched.map(walked => walked.fact)) == (seed, [])
+    expect (seed, ranks) == (seed, ranks.sorted())
+  }
+
+  // That's every fact: eleven plain ones, three license lines and two circumstances.
+  expect seen.size == 16
+}
