@@ -1,4 +1,4 @@
-import ./samples { classroom, classroom_rules, line, trailer, trip_of, van }
+import ./samples { classroom, classroom_rules, day, line, trailer, trip_of, van }
 import ./trip { Trailer, Vehicle }
 
 fn explained(trip: Trip) -> Text { explain(classroom(), trip).join("\n") }
@@ -69,4 +69,33 @@ test "a refusal has a reason when there is no license, or no trailer is permitte
 
 test "an older rule that the driver missed is named once, however many of its rights would do" {
   expect explained(trip_of([line("B")], van(2400), trailer(1300))).count("before 1997)") == 1
+}
+
+test "a kept right shows both ends of its period, its own age, and its code's needs" {
+  rule = """
+    "older_rules": [\{"name": "young drivers", "holders_of": "B", "min_age": 16,
+      "issued_from": "2020-06-01", "issued_before": "2020-06-02", "grants": [\{"category": "C"}]},
+    """
+  book = Rulebook.parse(classroom_rules.replace(`"older_rules": [`, rule))
+  var trip = trip_of([line("D1", "1999-09-09"), line("B", codes: ["01"])], van(8000))
+  trip.circumstances.add("glasses")
+  expect explain(book, trip).join("\n").contains("""
+      C (kept with B under the rule for young drivers) covers it:
+        ok  B must have been issued on or after 2020-06-01: 2020-06-01
+        ok  B must have been issued before 2020-06-02: 2020-06-01
+        ok  the driver must be at least 16: 56
+        ok  the vehicle's permitted maximum must be over 3,500 kg: 8,000 kg
+        ok  the number of passenger seats must be at most 8: 2
+        ok  by code 01 (eyesight correction), the trip must have "glasses": it has
+      Categories that fit this combination: C, CE
+    """)
+
+  trip.driver.license[1].issued = day("2020-05-31")
+  expect explain(book, trip)
+    .has("    NO  B must have been issued on or after 2020-06-01: 2020-05-31")
+}
+
+test "a combination that no category fits says so" {
+  expect explained(trip_of([line("B")], Vehicle { ..van(3500), passenger_seats: 17 }))
+    .contains("Categories that fit this combination: none\n")
 }

@@ -1,5 +1,6 @@
+import ./facts { facts_of }
 import ./samples { classroom, line, trailer, trip_of, van }
-import ./trip { Trailer }
+import ./trip { Trailer, Vehicle }
 
 fn taught(trip: Trip) -> Text { lesson(classroom(), trip).join("\n") }
 
@@ -34,4 +35,57 @@ test "a choice is shown as yes and no" {
 
 test "a trip with no pair says so" {
   expect taught(trip_of([], van(3500))).starts_with("There is no teaching pair")
+}
+
+test "each fact is shown with its own name and its own value" {
+  vehicle = Vehicle { ..van(3400), load_kg: 120, train_max_kg: 5000 }
+  towed = Trailer { ..trailer(1300), load_kg: 450 }
+  var trip = trip_of([line("B", "1990-01-01"), line("C")], vehicle, towed)
+  trip.circumstances.add("glasses")
+  facts = facts_of(classroom(), trip).map(fact => "{title(fact, trip)}: {shown(fact, trip)}")
+  expect facts.join("\n") == """
+    the vehicle's permitted maximum: 3,400 kg
+    the vehicle's empty weight: 2,000 kg
+    the number of passenger seats: 2
+    the vehicle's load: 120 kg
+    the day of the trip: 2027-01-08
+    the trailer's permitted maximum: 1,300 kg
+    the trailer's load: 450 kg
+    whether the trailer has brakes: yes
+    the towing limit for a trailer with brakes: 3,500 kg
+    the towing limit for a trailer without brakes: 750 kg
+    the vehicle's train limit: 5,000 kg
+    the day that B was issued: 1990-01-01
+    the day that C was issued: 2020-06-01
+    whether the trip has "glasses": yes
+    whether the trip has "automatic gearbox": no
+    whether the trip has "unpaid trip": no
+    """
+}
+
+test "a pair about a load names the load that it changes, and the limit that it breaks" {
+  towed = Trailer { ..trailer(1300), load_kg: 1001 }
+  expect taught(trip_of([line("BE")], van(3500), towed)) == """
+    1. Change only the trailer's load (now 1,001 kg):
+         1,000 kg  allowed
+         1,001 kg  overloaded
+       On any license, the loaded trailer must be within its permitted maximum.
+    """
+
+  vehicle = Vehicle { ..van(3500), load_kg: 1501 }
+  expect taught(trip_of([], vehicle)) == """
+    1. Change only the vehicle's load (now 1,501 kg):
+         1,500 kg  not covered by the license
+         1,501 kg  not covered by the license, and overloaded
+       On any license, the loaded vehicle must be within its permitted maximum.
+    """
+}
+
+test "a pair at an excluded boundary says that it's excluded" {
+  expect taught(trip_of([line("D1")], Vehicle { ..van(3500), passenger_seats: 30 })) == """
+    1. Change only the number of passenger seats (now 30):
+               16  allowed
+               17  not covered by the license
+       For D1, the number of passenger seats must be under 17.
+    """
 }
