@@ -1,7 +1,8 @@
 // The library's main question: may this driver make this trip?
 import ./entitlement { Papers, Terms, permits }
+import ./limits { Ratings }
 import ./rights { rights_of }
-import ./rulebook { Rulebook }
+import ./rulebook { Rulebook, is_defined_for }
 import ./towing { LoadCheck }
 import ./trip { Trailer, Trip, Vehicle }
 
@@ -34,6 +35,12 @@ fn entitlement_of(book: Rulebook, papers: Papers) -> Entitlement {
       == not rights_of(book, papers.driver).any(right => permits(book, right, papers))
   }
 
+  claim if succeeds {
+    every name: Text {
+      result.categories.has(name) == is_defined_for(book, name, papers.ratings)
+    }
+  }
+
   terms = rights_of(book, papers.driver).map(right => Terms.of(book, papers.driver, right))
   Entitlement {
     covering: terms.filter(each => each.are_met(papers)),
@@ -51,6 +58,14 @@ pub fn decide(book: Rulebook, trip: Trip) -> Decision {
 
   claim if succeeds {
     result.verdict.is_overloaded == not towing.obeys_plates(trip.vehicle, trip.trailer)
+  }
+
+  // The categories that it names are all those that fit the plates, and no others.
+  claim if succeeds {
+    every name: Text {
+      result.entitlement.categories.has(name)
+        == is_defined_for(book, name, Ratings.of(trip.vehicle, trip.trailer))
+    }
   }
 
   // No license makes an overloaded trip allowed, and none is allowed without a license.

@@ -11,6 +11,9 @@ pub data Ratings {
 }
 
 pub fn Ratings.of(vehicle: Vehicle, trailer: Trailer?) -> Ratings {
+  // `boundaries_are_exact` covers the amounts, in which no trailer is the same as 0 kg.
+  claim (result.trailer_max_kg is none) == (trailer is none)
+
   Ratings {
     vehicle_max_kg: vehicle.max_kg,
     vehicle_empty_kg: vehicle.empty_kg,

@@ -116,5 +116,17 @@ pub fn Category.fits(self, ratings: Ratings) -> Bool {
 
 // Returns the categories whose definitions fit a combination, whoever drives it.
 pub fn Rulebook.categories_for(self, ratings: Ratings) -> List<Text> {
+  claim every name: Text { result.has(name) == is_defined_for(self, name, ratings) }
+  claim every name in result { result.count_of(name) == 1 }
+
   @categories.keys().filter(name => @categories[name].fits(ratings))
+}
+
+// What it means for a category to fit a combination, read straight from its definition.
+pub spec fn is_defined_for(book: Rulebook, name: Str, ratings: Ratings) -> Bool {
+  category = book.categories.get(name) else return false
+  (every limit in category.vehicle { limit.is_met(ratings) })
+    and (ratings.trailer_max_kg is none or any option in category.trailers {
+      every limit in option { limit.is_met(ratings) }
+    })
 }
