@@ -1,4 +1,6 @@
 // The instructor's table: categories, restriction codes and older rules.
+part proofs/implications
+
 import json { Json }
 import time { Date }
 import ./limits { Limit, Ratings }
@@ -92,16 +94,52 @@ pub fn Rulebook.code(self, name: Str) -> read Code {
 // Returns the category itself and all that it implies, each once and the nearest first. Categories
 // may imply each other.
 pub fn Rulebook.with_implied(self, name: Str) -> List<Text> {
+  claim if succeeds {
+    every other: Text { result.has(other) == comes_with(@categories, name, other) }
+  }
+
   var names: List<Text> = [name], seen = Set.of(names), next = 0
+  proof comes_with_itself(@categories, name)
   while next < names.size {
-    for implied in @category(names[next]).implies {
+    invariant 0 <= next <= names.size and names.has(name)
+    invariant every other: Text { seen.has(other) == names.has(other) }
+    invariant every other in names { comes_with(@categories, name, other) }
+    invariant every i in 0..next { has_all_implied(@categories, names[i], names) }
+
+    spec current = names[next]
+    for done, implied in @category(names[next]).implies {
+      invariant next < names.size and names[next] == current and names.has(name)
+      invariant every other: Text { seen.has(other) == names.has(other) }
+      invariant every other in names { comes_with(@categories, name, other) }
+      invariant every i in 0..next { has_all_implied(@categories, names[i], names) }
+      invariant every other in @categories[current].implies[..done] { names.has(other) }
+
+      proof one_more_implication(@categories, name, current, implied)
       if seen.add(implied) { names.push(implied) }
     }
 
     next += 1
   }
 
+  proof nothing_is_missed(@categories, name, names)
   names
+}
+
+// A category comes with another if a chain of implications leads from that one to it. The chain may
+// be of any length, including none.
+pub spec fn comes_with(categories: Map<Text, Category>, held: Str, other: Str) -> Bool {
+  any chain: Chain { leads_to(categories, held, other, chain.length) }
+}
+
+spec data Chain { length: Int }
+
+spec fn leads_to(categories: Map<Text, Category>, from: Str, to: Str, length: Int) -> Bool {
+  decreases length
+
+  if length <= 0 { return from == to }
+  any last, category in categories {
+    category.implies.has(to) and leads_to(categories, from, last, length - 1)
+  }
 }
 
 // The options don't matter if there's no trailer.
