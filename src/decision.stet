@@ -1,7 +1,7 @@
 // The library's main question: may this driver make this trip?
 import ./entitlement { Papers, Terms, permits }
 import ./limits { Ratings }
-import ./rights { rights_of }
+import ./rights { Right, is_given, rights_of }
 import ./rulebook { Rulebook, is_defined_for }
 import ./towing { LoadCheck }
 import ./trip { Trailer, Trip, Vehicle }
@@ -29,10 +29,22 @@ pub data Entitlement {
 
 pub data Decision { verdict: Verdict, entitlement: Entitlement, loads: List<LoadCheck> }
 
+// The driver has this right, and it permits all of the trip.
+pub spec fn covers(book: Rulebook, right: Right, papers: Papers) -> Bool {
+  is_given(book, papers.driver, right) and permits(book, right, papers)
+}
+
+spec fn is_licensed(book: Rulebook, papers: Papers) -> Bool {
+  any right: Right { covers(book, right, papers) }
+}
+
 fn entitlement_of(book: Rulebook, papers: Papers) -> Entitlement {
+  claim if succeeds { result.covering.is_empty() == not is_licensed(book, papers) }
+
   claim if succeeds {
-    result.covering.is_empty()
-      == not rights_of(book, papers.driver).any(right => permits(book, right, papers))
+    every right: Right {
+      result.covering.any(terms => terms.right == right) == covers(book, right, papers)
+    }
   }
 
   claim if succeeds {
@@ -52,8 +64,15 @@ fn entitlement_of(book: Rulebook, papers: Papers) -> Entitlement {
 // Fails if the license has a category or a code that the rules don't define.
 pub fn decide(book: Rulebook, trip: Trip) -> Decision {
   claim if succeeds {
-    result.verdict.is_covered
-      == rights_of(book, trip.driver).any(right => permits(book, right, Papers.of(trip)))
+    result.verdict.is_covered == is_licensed(book, Papers.of(trip))
+  }
+
+  // The rights that it gives as reasons are all those that cover the trip, and no others.
+  claim if succeeds {
+    every right: Right {
+      result.entitlement.covering.any(terms => terms.right == right)
+        == covers(book, right, Papers.of(trip))
+    }
   }
 
   claim if succeeds {

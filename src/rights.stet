@@ -1,6 +1,6 @@
 // The rights that a license gives: what is printed on it, what older rules add, and all that
 // those imply.
-import ./rulebook { Rulebook }
+import ./rulebook { Grant, Rulebook, comes_with }
 import ./trip { Driver }
 
 // One way for a driver to have a category. The dates aren't looked at yet, so that an explanation
@@ -15,32 +15,101 @@ pub data Right {
 // Fails if the license has a category or a code that the rules don't define. Skipping such a code
 // would lift its restriction.
 pub fn rights_of(book: Rulebook, driver: Driver) -> List<Right> {
+  claim if succeeds {
+    every right: Right { result.has(right) == is_given(book, driver, right) }
+  }
+
   for name in driver.codes { _ = book.code(name) }
 
   var rights = List<Right>()
   for line, held in driver.license {
+    invariant every right: Right {
+      rights.has(right)
+        == (right.line < line and right.older_rule is none and is_given(book, driver, right))
+    }
+
     for name in held.codes { _ = book.code(name) }
-    for category in book.with_implied(held.category) { rights.push(Right { category, line }) }
+    rights.append(with_implied_rights(book, Right { category: held.category, line }))
   }
 
   // Kept rights come last, so that an explanation prefers today's rules.
-  for line, held in driver.license { rights.append(kept_rights(book, line, held.category)) }
+  for line, held in driver.license {
+    invariant every right: Right {
+      rights.has(right)
+        == ((right.line < line or right.older_rule is none) and is_given(book, driver, right))
+    }
+
+    rights.append(kept_rights(book, line, held.category))
+  }
 
   rights
 }
 
+// What it means for a driver to have a right, read straight from the license and the rulebook.
+pub spec fn is_given(book: Rulebook, driver: Driver, right: Right) -> Bool {
+  held = driver.license.get(right.line) else return false
+  if right.older_rule is not none { return is_kept(book, held.category, right) }
+  right.granted_codes.is_empty() and comes_with(book.categories, held.category, right.category)
+}
+
+spec fn is_kept(book: Rulebook, held: Str, right: Right) -> Bool {
+  position = right.older_rule else return false
+  rule = book.older_rules.get(position) else return false
+  rule.holders_of == held and any grant in rule.grants { is_granted(book, grant, right) }
+}
+
+spec fn is_granted(book: Rulebook, grant: Grant, right: Right) -> Bool {
+  grant.codes == right.granted_codes and comes_with(book.categories, grant.category, right.category)
+}
+
 fn kept_rights(book: Rulebook, line: Size, held: Str) -> List<Right> {
+  claim if succeeds {
+    every right: Right {
+      result.has(right) == (right.line == line and is_kept(book, held, right))
+    }
+  }
+
   var rights = List<Right>()
   for older_rule, rule in book.older_rules {
+    invariant every right: Right {
+      rights.has(right)
+        == (right.line == line
+          and (right.older_rule else 0) < older_rule
+          and is_kept(book, held, right))
+    }
+
     if rule.holders_of != held { continue }
-    for grant in rule.grants {
-      for category in book.with_implied(grant.category) {
-        rights.push(Right { category, line, older_rule, granted_codes: grant.codes })
+    spec earlier = rights
+    for done, grant in rule.grants {
+      invariant every right: Right {
+        rights.has(right)
+          == (earlier.has(right)
+            or (right.line == line
+              and right.older_rule == older_rule
+              and any each in rule.grants[..done] { is_granted(book, each, right) }))
       }
+
+      granted = Right { category: grant.category, line, older_rule, granted_codes: grant.codes }
+      rights.append(with_implied_rights(book, granted))
     }
   }
 
   rights
+}
+
+// Returns a right, and one like it for each category that it implies.
+fn with_implied_rights(book: Rulebook, first: Right) -> List<Right> {
+  claim if succeeds {
+    every right: Right {
+      result.has(right)
+        == (right.line == first.line
+          and right.older_rule == first.older_rule
+          and right.granted_codes == first.granted_codes
+          and comes_with(book.categories, first.category, right.category))
+    }
+  }
+
+  book.with_implied(first.category).map(category => Right { ..first, category })
 }
 
 // A code follows a category into all that it implies or keeps, so there's no way around it.
