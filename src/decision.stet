@@ -1,7 +1,7 @@
 // The library's main question: may this driver make this trip?
 import ./entitlement { Papers, Terms, permits }
 import ./limits { Ratings }
-import ./rights { Right, is_given, rights_of }
+import ./rights { Right, is_given, knows_license, rights_of }
 import ./rulebook { Rulebook, is_defined_for }
 import ./towing { LoadCheck }
 import ./trip { Trailer, Trip, Vehicle }
@@ -39,6 +39,7 @@ spec fn is_licensed(book: Rulebook, papers: Papers) -> Bool {
 }
 
 fn entitlement_of(book: Rulebook, papers: Papers) -> Entitlement {
+  claim succeeds == knows_license(book, papers.driver)
   claim if succeeds { result.covering.is_empty() == not is_licensed(book, papers) }
 
   claim if succeeds {
@@ -63,6 +64,7 @@ fn entitlement_of(book: Rulebook, papers: Papers) -> Entitlement {
 
 // Fails if the license has a category or a code that the rules don't define.
 pub fn decide(book: Rulebook, trip: Trip) -> Decision {
+  claim succeeds == knows_license(book, trip.driver)
   claim if succeeds {
     result.verdict.is_covered == is_licensed(book, Papers.of(trip))
   }

@@ -1,6 +1,6 @@
 // The rights that a license gives: what is printed on it, what older rules add, and all that
 // those imply.
-import ./rulebook { Grant, Rulebook, comes_with }
+import ./rulebook { Grant, Rulebook, check_codes, comes_with }
 import ./trip { Driver }
 
 // One way for a driver to have a category. The dates aren't looked at yet, so that an explanation
@@ -15,11 +15,12 @@ pub data Right {
 // Fails if the license has a category or a code that the rules don't define. Skipping such a code
 // would lift its restriction.
 pub fn rights_of(book: Rulebook, driver: Driver) -> List<Right> {
+  claim succeeds == knows_license(book, driver)
   claim if succeeds {
     every right: Right { result.has(right) == is_given(book, driver, right) }
   }
 
-  for name in driver.codes { _ = book.code(name) }
+  check_codes(book.codes, driver.codes)
 
   var rights = List<Right>()
   for line, held in driver.license {
@@ -28,7 +29,7 @@ pub fn rights_of(book: Rulebook, driver: Driver) -> List<Right> {
         == (right.line < line and right.older_rule is none and is_given(book, driver, right))
     }
 
-    for name in held.codes { _ = book.code(name) }
+    check_codes(book.codes, held.codes)
     rights.append(with_implied_rights(book, Right { category: held.category, line }))
   }
 
@@ -43,6 +44,12 @@ pub fn rights_of(book: Rulebook, driver: Driver) -> List<Right> {
   }
 
   rights
+}
+
+pub spec fn knows_license(book: Rulebook, driver: Driver) -> Bool {
+  driver.codes.all(name => book.codes.has(name)) and every line in driver.license {
+    book.categories.has(line.category) and line.codes.all(name => book.codes.has(name))
+  }
 }
 
 // What it means for a driver to have a right, read straight from the license and the rulebook.
@@ -63,6 +70,7 @@ spec fn is_granted(book: Rulebook, grant: Grant, right: Right) -> Bool {
 }
 
 fn kept_rights(book: Rulebook, line: Size, held: Str) -> List<Right> {
+  claim succeeds
   claim if succeeds {
     every right: Right {
       result.has(right) == (right.line == line and is_kept(book, held, right))
@@ -99,6 +107,7 @@ fn kept_rights(book: Rulebook, line: Size, held: Str) -> List<Right> {
 
 // Returns a right, and one like it for each category that it implies.
 fn with_implied_rights(book: Rulebook, first: Right) -> List<Right> {
+  claim succeeds == book.categories.has(first.category)
   claim if succeeds {
     every right: Right {
       result.has(right)

@@ -48,6 +48,7 @@ pub type Rulebook {
   pub readonly codes: Map<Text, Code>,
   pub readonly older_rules: List<OlderRule>,
 }
+  claim defines_its_names(@categories, @codes, @older_rules)
 
 pub type UnknownName = category(Text) | code(Text)
 
@@ -61,21 +62,49 @@ pub UnknownName is Shown {
 }
 
 pub fn Rulebook.new(take definitions: Definitions) -> Rulebook {
-  Definitions { categories, codes, older_rules } = take definitions
-  book = Rulebook { categories, codes, older_rules }
-  for _, category in book.categories {
-    for name in category.implies { _ = book.category(name) }
+  spec given = old definitions
+  claim succeeds == defines_its_names(given.categories, given.codes, given.older_rules)
+  claim if succeeds {
+    identical(result.categories, given.categories)
+      and identical(result.codes, given.codes)
+      and result.older_rules == given.older_rules
   }
 
-  for rule in book.older_rules {
-    _ = book.category(rule.holders_of)
+  Definitions { categories, codes, older_rules } = take definitions
+  for _, category in categories {
+    for name in category.implies { check_category(categories, name) }
+  }
+
+  for rule in older_rules {
+    check_category(categories, rule.holders_of)
     for grant in rule.grants {
-      _ = book.category(grant.category)
-      for name in grant.codes { _ = book.code(name) }
+      check_category(categories, grant.category)
+      check_codes(codes, grant.codes)
     }
   }
 
-  book
+  Rulebook { categories, codes, older_rules }
+}
+
+fn check_category(categories: Map<Text, Category>, name: Str) {
+  if not categories.has(name) { fail UnknownName.category(name) }
+}
+
+pub fn check_codes(codes: Map<Text, Code>, names: [Text]) {
+  if names.first_where(name => not codes.has(name)) is some(name) { fail UnknownName.code(name) }
+}
+
+spec fn defines_its_names(
+  categories: Map<Text, Category>,
+  codes: Map<Text, Code>,
+  older_rules: [OlderRule],
+) -> Bool {
+  (every _, category in categories { category.implies.all(name => categories.has(name)) })
+    and every rule in older_rules {
+      categories.has(rule.holders_of) and every grant in rule.grants {
+        categories.has(grant.category) and grant.codes.all(name => codes.has(name))
+      }
+    }
 }
 
 // Reads a rulebook from JSON. An unknown field is refused, since it may be a misspelled limit.
@@ -87,13 +116,10 @@ pub fn Rulebook.category(self, name: Str) -> read Category {
   @categories.get(name) else fail UnknownName.category(name)
 }
 
-pub fn Rulebook.code(self, name: Str) -> read Code {
-  @codes.get(name) else fail UnknownName.code(name)
-}
-
 // Returns the category itself and all that it implies, each once and the nearest first. Categories
 // may imply each other.
 pub fn Rulebook.with_implied(self, name: Str) -> List<Text> {
+  claim succeeds == @categories.has(name)
   claim if succeeds {
     every other: Text { result.has(other) == comes_with(@categories, name, other) }
   }
@@ -102,6 +128,8 @@ pub fn Rulebook.with_implied(self, name: Str) -> List<Text> {
   proof comes_with_itself(@categories, name)
   while next < names.size {
     invariant 0 <= next <= names.size and names.has(name)
+    invariant names[0] == name and (next == 0 or @categories.has(name))
+    invariant every other in names { other == name or @categories.has(other) }
     invariant every other: Text { seen.has(other) == names.has(other) }
     invariant every other in names { comes_with(@categories, name, other) }
     invariant every i in 0..next { has_all_implied(@categories, names[i], names) }
@@ -109,6 +137,8 @@ pub fn Rulebook.with_implied(self, name: Str) -> List<Text> {
     spec current = names[next]
     for done, implied in @category(names[next]).implies {
       invariant next < names.size and names[next] == current and names.has(name)
+      invariant names[0] == name
+      invariant every other in names { other == name or @categories.has(other) }
       invariant every other: Text { seen.has(other) == names.has(other) }
       invariant every other in names { comes_with(@categories, name, other) }
       invariant every i in 0..next { has_all_implied(@categories, names[i], names) }
