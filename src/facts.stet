@@ -173,6 +173,37 @@ spec fn trailers_agree_except_in(fact: Fact, one: Trailer?, other: Trailer?) -> 
     and (fact is :trailer_brakes or a.has_brakes == b.has_brakes)
 }
 
+// Goes by the trips' own fields, and not by `Fact.value`: the one that the fact names differs by
+// exactly one kilogram, seat or day, or is a yes against a no.
+pub spec fn are_one_step_apart(fact: Fact, a: Trip, b: Trip) -> Bool {
+  match fact {
+    :vehicle_max => differ_by_one(a.vehicle.max_kg, b.vehicle.max_kg)
+    :vehicle_empty => differ_by_one(a.vehicle.empty_kg, b.vehicle.empty_kg)
+    :vehicle_load => differ_by_one(a.vehicle.load_kg, b.vehicle.load_kg)
+    :tows_braked => differ_by_one(a.vehicle.tows_braked_kg, b.vehicle.tows_braked_kg)
+    :tows_unbraked => differ_by_one(a.vehicle.tows_unbraked_kg, b.vehicle.tows_unbraked_kg)
+    :train_max => differ_by_one(a.vehicle.train_max_kg, b.vehicle.train_max_kg)
+    :trailer_max => differ_by_one(a.trailer?.max_kg, b.trailer?.max_kg)
+    :trailer_load => differ_by_one(a.trailer?.load_kg, b.trailer?.load_kg)
+    :passenger_seats =>
+      differ_by_one(Int(a.vehicle.passenger_seats), Int(b.vehicle.passenger_seats))
+    :date => differ_by_a_day(a.date, b.date)
+    :issued(line) =>
+      differ_by_a_day(a.driver.license.get(line)?.issued, b.driver.license.get(line)?.issued)
+    :circumstance(name) => a.circumstances.has(name) != b.circumstances.has(name)
+    :trailer_brakes =>
+      a.trailer is some(one) and b.trailer is some(other) and one.has_brakes != other.has_brakes
+  }
+}
+
+spec fn differ_by_one(a: Int?, b: Int?) -> Bool {
+  a is some(one) and b is some(other) and (one - other).abs() == 1
+}
+
+spec fn differ_by_a_day(a: Date?, b: Date?) -> Bool {
+  a is some(one) and b is some(other) and differ_by_one(one.day_number(), other.day_number())
+}
+
 pub fn Fact.is_weight(self) -> Bool {
   self is not :passenger_seats | :date | :issued(_) | :circumstance(_) | :trailer_brakes
 }

@@ -1,7 +1,7 @@
 // Teaching pairs: two trips that are one step apart in one fact, on opposite sides of a limit.
 import ./decision { Decision, Verdict, decide }
 import ./entitlement { Condition, Papers, Requirement }
-import ./facts { Fact, agree_except_in, facts_of }
+import ./facts { Fact, agree_except_in, are_one_step_apart, facts_of }
 import ./rights { Right }
 import ./rulebook { Rulebook }
 import ./towing { LoadRule }
@@ -53,7 +53,7 @@ spec fn is_sound(book: Rulebook, trip: Trip, pair: Pair) -> Bool {
   beyond = pair.beyond
   agree_except_in(pair.fact, trip, within.trip)
     and agree_except_in(pair.fact, trip, beyond.trip)
-    and (pair.fact.value(within.trip) - pair.fact.value(beyond.trip)).abs() == 1
+    and are_one_step_apart(pair.fact, within.trip, beyond.trip)
     and is_judged(book, within)
     and is_judged(book, beyond)
     and within.verdict != beyond.verdict
@@ -140,6 +140,10 @@ fn first_pair(book: Rulebook, trip: Trip, fact: Fact, steps: [Int]) -> Pair? {
   for step in steps {
     lower = example(book, fact.set(trip, step))
     upper = example(book, fact.set(trip, step + 1))
+
+    // The rest of the proof is much quicker once this is known.
+    prove are_one_step_apart(fact, lower.trip, upper.trip),
+      are_one_step_apart(fact, upper.trip, lower.trip)
     if passes(lower.verdict, fact) == passes(upper.verdict, fact) { continue }
 
     (within, beyond) = if passes(lower.verdict, fact) { (lower, upper) } else { (upper, lower) }
