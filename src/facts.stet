@@ -1,7 +1,8 @@
 // The facts that a teaching pair can vary. Each is a whole number, so that one search serves them
 // all: kilograms, seats, a day's number, or 0 and 1 for no and yes.
 import time { Date }
-import ./rulebook { OlderRule, Rulebook }
+import ./issue_dates { earliest_issue }
+import ./rulebook { Rulebook }
 import ./trip { Driver, Seats, Trailer, Trip, Vehicle, max_weight }
 
 pub type Fact =
@@ -70,35 +71,6 @@ pub fn Fact.extremes(self, book: Rulebook, trip: Trip) -> (Int, Int) {
     :issued(line) => (earliest_issue(book, trip.driver, line).day_number(), trip.date.day_number())
     :vehicle_load | :trailer_load | :tows_braked | :tows_unbraked | :train_max => (0, max_weight)
     :circumstance(_) | :trailer_brakes => (0, 1)
-  }
-}
-
-// An example mustn't reach an older rule by giving a license to a child. This returns the first day
-// on which the driver was old enough for the line's category, or its own day if that's earlier.
-fn earliest_issue(book: Rulebook, driver: Driver, line: Size) -> Date {
-  held = driver.license[line]
-  birthday = driver.birthday(book.categories[held.category].min_age)
-  var earliest = min(held.issued, birthday else held.issued)
-  for rule in book.older_rules {
-    if first_day_under(book, rule, driver, held.category) is some(first) {
-      earliest = min(earliest, first)
-    }
-  }
-
-  earliest
-}
-
-// Returns the first day of a rule's period on which its own minimum age lets the driver have a
-// category. As in the license test, that age is only for what the rule gives.
-fn first_day_under(book: Rulebook, rule: OlderRule, driver: Driver, category: Str) -> Date? {
-  if rule.holders_of != category { return none }
-  birthday = try driver.birthday(try rule.min_age)
-  first = max(birthday, rule.issued_from else birthday)
-  if first >= rule.issued_before { return none }
-  if rule.grants.any(grant => book.with_implied(grant.category).has(category)) {
-    first
-  } else {
-    none
   }
 }
 

@@ -1,5 +1,4 @@
-import ./rulebook { Definitions, Grant }
-import ./samples { classroom, day, line, trailer, trip_of, van }
+import ./samples { classroom, line, trailer, trip_of, van }
 import ./trip { Vehicle }
 
 fn trip_with_every_fact() -> Trip {
@@ -39,61 +38,4 @@ test "each fact can be set to its extremes, and no other fact moves" {
       expect fact.set(changed, fact.value(trip)) == trip
     }
   }
-}
-
-// The earliest issue of C, whose minimum age is 21, with one more older rule in the classroom's.
-fn earliest_lorry_issue(
-  rule: OlderRule?,
-  born: Str = "1970-03-15",
-  issued: Str = "2026-01-01",
-) -> Text {
-  book = classroom()
-  var older_rules = copy book.older_rules
-  if rule is some(added) { older_rules.push(added) }
-  extended =
-    Rulebook.new(Definitions { categories: book.categories, codes: book.codes, older_rules })
-  "{earliest_issue(extended, Driver { born: day(born), license: [line("C", issued)] }, 0)}"
-}
-
-fn lorries_at_18() -> OlderRule {
-  OlderRule {
-    name: "young lorry drivers",
-    holders_of: "C",
-    issued_before: day("2013-01-19"),
-    grants: [Grant { category: "C" }],
-    min_age: 18,
-  }
-}
-
-test "an issue date goes back only to when the driver was old enough" {
-  expect earliest_lorry_issue(none) == "1991-03-15"
-  expect earliest_lorry_issue(lorries_at_18()) == "1988-03-15"
-  expect earliest_lorry_issue(OlderRule { ..lorries_at_18(), min_age: 25 }) == "1991-03-15"
-  expect earliest_lorry_issue(lorries_at_18(), issued: "1980-01-01") == "1980-01-01"
-}
-
-test "an older rule's age counts only for its holders, and for a category that it gives" {
-  rule = lorries_at_18()
-  expect earliest_lorry_issue(OlderRule { ..rule, holders_of: "B" }) == "1991-03-15"
-  expect earliest_lorry_issue(OlderRule { ..rule, grants: [Grant { category: "BE-old" }] })
-    == "1991-03-15"
-  expect earliest_lorry_issue(OlderRule { ..rule, grants: [Grant { category: "CE" }] })
-    == "1988-03-15"
-}
-
-test "an older rule's age counts only in its period" {
-  rule = lorries_at_18()
-  expect earliest_lorry_issue(OlderRule { ..rule, issued_before: day("1988-03-15") })
-    == "1991-03-15"
-  expect earliest_lorry_issue(OlderRule { ..rule, issued_before: day("1988-03-16") })
-    == "1988-03-15"
-  expect earliest_lorry_issue(OlderRule { ..rule, issued_from: day("1990-01-01") }) == "1990-01-01"
-}
-
-test "someone born on February 29 isn't old enough for an issue until March 1" {
-  expect earliest_lorry_issue(none, born: "2000-02-29") == "2021-03-01"
-}
-
-test "an issue date doesn't go back if the driver is never old enough" {
-  expect earliest_lorry_issue(none, born: "9990-01-01", issued: "9995-01-01") == "9995-01-01"
 }
