@@ -1,7 +1,7 @@
 // The facts that a teaching pair can vary. Each is a whole number, so that one search serves them
 // all: kilograms, seats, a day's number, or 0 and 1 for no and yes.
 import time { Date }
-import ./issue_dates { earliest_issue }
+import ./issue_dates { earliest_issue, may_move_issue_to }
 import ./rulebook { Rulebook }
 import ./trip { Driver, Seats, Trailer, Trip, Vehicle, max_weight }
 
@@ -59,6 +59,13 @@ pub fn Fact.value(self, trip: Trip) -> Int {
 
 // Returns the least and the greatest value that make sense, with the rest of the trip as it is.
 pub fn Fact.extremes(self, book: Rulebook, trip: Trip) -> (Int, Int) {
+  claim succeeds
+    and if self is :issued(line) {
+      result.0 <= @value(trip) <= result.1 and every date: Date {
+        (result.0 <= date.day_number()) == may_move_issue_to(book, trip.driver, line, date)
+      }
+    }
+
   match self {
     :vehicle_max => (trip.vehicle.empty_kg, max_weight)
     :trailer_max => (trip.trailer?.empty_kg else absent(), max_weight)

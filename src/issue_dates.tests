@@ -80,7 +80,7 @@ fn car_trip(born: Date, issued: Date, date: Date, towed: Trailer?) -> Trip {
 }
 
 // Says whether a car license would have been of use on the day that it was issued.
-fn is_old_enough(book: Rulebook, born: Date, issued: Date) -> Bool {
+fn could_drive_at_once(book: Rulebook, born: Date, issued: Date) -> Bool {
   decide(book, car_trip(born, issued, issued, none)).entitlement.covering
     .any(terms => terms.right.category == "car")
 }
@@ -109,7 +109,7 @@ test "a pair reaches back to an older rule exactly when the driver was old enoug
 
   ages_only = rulebook_with([lower_age])
   first_day = born.through(day("2002-12-31"))
-      .first_where(date => is_old_enough(ages_only, born, date))
+      .first_where(date => could_drive_at_once(ages_only, born, date))
     else panic("everyone is old enough at 2")
 
   for last_day in last_days.map(text => day(text)) {

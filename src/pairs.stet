@@ -2,6 +2,7 @@
 import ./decision { Decision, Verdict, decide }
 import ./entitlement { Condition, Papers, Requirement }
 import ./facts { Fact, agree_except_in, are_one_step_apart, facts_of }
+import ./issue_dates { may_move_issue_to }
 import ./rights { Right }
 import ./rulebook { Rulebook }
 import ./towing { LoadRule }
@@ -27,12 +28,18 @@ pub fn teaching_pairs(book: Rulebook, trip: Trip) -> List<Pair> {
     every pair in result { is_sound(book, trip, pair) }
   }
 
+  claim if succeeds {
+    every pair in result { licenses_no_child(book, trip, pair) }
+  }
+
   decision = decide(book, trip)
   conditions = conditions_of(decision)
 
   var pairs = List<Pair>()
   for fact in facts_of(book, trip) {
-    invariant every pair in pairs { is_sound(book, trip, pair) }
+    invariant every pair in pairs {
+      is_sound(book, trip, pair) and licenses_no_child(book, trip, pair)
+    }
 
     if decision.verdict is not :allowed and passes(decision.verdict, fact) { continue }
     (least, greatest) = fact.extremes(book, trip)
@@ -59,6 +66,15 @@ spec fn is_sound(book: Rulebook, trip: Trip, pair: Pair) -> Bool {
     and within.verdict != beyond.verdict
     and meets(within.trip, pair.limit)
     and not meets(beyond.trip, pair.limit)
+}
+
+// Neither example has an issue date that was moved to before the driver was old enough.
+spec fn licenses_no_child(book: Rulebook, trip: Trip, pair: Pair) -> Bool {
+  :issued(line) = pair.fact else return true
+  (pair.within.trip.driver.license.get(line) is some(inside)
+      and may_move_issue_to(book, trip.driver, line, inside.issued))
+    and (pair.beyond.trip.driver.license.get(line) is some(outside)
+      and may_move_issue_to(book, trip.driver, line, outside.issued))
 }
 
 spec fn meets(trip: Trip, limit: DecidingLimit) -> Bool {
@@ -101,6 +117,8 @@ fn conditions_of(decision: Decision) -> Set<Condition> {
 // does. This returns those places between the trip's own value and `end`, nearest first. Each is
 // the lower of two neighboring values.
 fn steps_toward(trip: Trip, fact: Fact, end: Int, conditions: Set<Condition>) -> List<Int> {
+  claim every step in result { min(fact.value(trip), end) <= step }
+
   start = fact.value(trip)
   low = min(start, end)
   high = max(start, end)
@@ -122,6 +140,8 @@ fn steps_toward(trip: Trip, fact: Fact, end: Int, conditions: Set<Condition>) ->
 
 // Bisects for the value after which `is_met` changes, which it may do only once.
 fn find_step(least: Int, greatest: Int, is_met: fn(Int) -> Bool) -> Int? {
+  claim if result is some(step) { least <= step }
+
   at_least = is_met(least)
   if is_met(greatest) == at_least { return none }
 
@@ -136,6 +156,9 @@ fn find_step(least: Int, greatest: Int, is_met: fn(Int) -> Bool) -> Int? {
 
 fn first_pair(book: Rulebook, trip: Trip, fact: Fact, steps: [Int]) -> Pair? {
   claim if succeeds and result is some(pair) { is_sound(book, trip, pair) }
+  claim if succeeds and result is some(pair) {
+    pair.fact == fact and steps.has(min(fact.value(pair.within.trip), fact.value(pair.beyond.trip)))
+  }
 
   for step in steps {
     lower = example(book, fact.set(trip, step))

@@ -12,7 +12,7 @@ proof fn chain_is_enough(categories: Map<Text, Category>, held: Str, other: Str,
   claim comes_with(categories, held, other)
 }
 
-proof fn comes_with_itself(categories: Map<Text, Category>, held: Str) {
+pub proof fn comes_with_itself(categories: Map<Text, Category>, held: Str) {
   claim comes_with(categories, held, held)
 
   chain_is_enough(categories, held, held, Chain { length: 0 })
