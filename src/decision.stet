@@ -89,6 +89,11 @@ pub fn decide(book: Rulebook, trip: Trip) -> Decision {
     }
   }
 
+  claim if succeeds {
+    (result.verdict is :allowed)
+      == (is_licensed(book, Papers.of(trip)) and towing.obeys_plates(trip.vehicle, trip.trailer))
+  }
+
   // No license makes an overloaded trip allowed, and none is allowed without a license.
   claim if succeeds and result.verdict is :allowed {
     towing.obeys_plates(trip.vehicle, trip.trailer) and not trip.driver.license.is_empty()

@@ -1,9 +1,9 @@
 // Teaching pairs: two trips that are one step apart in one fact, on opposite sides of a limit.
-import ./decision { Decision, Verdict, decide }
+import ./decision { Decision, Verdict, covers, decide }
 import ./entitlement { Condition, Papers, Requirement }
 import ./facts { Fact, agree_except_in, are_one_step_apart, facts_of }
 import ./issue_dates { may_move_issue_to }
-import ./rights { Right }
+import ./rights { Right, knows_license }
 import ./rulebook { Rulebook }
 import ./towing { LoadRule }
 import ./trip { Trip }
@@ -24,6 +24,7 @@ pub data Pair {
 // allowed trip, they show the limits that it would reach first. For any other, they show what would
 // get it through a test that it fails. It fails when `decide` does.
 pub fn teaching_pairs(book: Rulebook, trip: Trip) -> List<Pair> {
+  claim succeeds == knows_license(book, trip.driver)
   claim if succeeds {
     every pair in result { is_sound(book, trip, pair) }
   }
@@ -66,6 +67,18 @@ spec fn is_sound(book: Rulebook, trip: Trip, pair: Pair) -> Bool {
     and within.verdict != beyond.verdict
     and meets(within.trip, pair.limit)
     and not meets(beyond.trip, pair.limit)
+    and names_a_right_that_decides(book, pair.limit, within.trip, beyond.trip)
+}
+
+// A limit of the license is named with a right that the driver has, and that covers only one side.
+spec fn names_a_right_that_decides(
+  book: Rulebook,
+  limit: DecidingLimit,
+  within: Trip,
+  beyond: Trip,
+) -> Bool {
+  :license(right, _) = limit else return true
+  covers(book, right, Papers.of(within)) and not covers(book, right, Papers.of(beyond))
 }
 
 // Neither example has an issue date that was moved to before the driver was old enough.
@@ -155,6 +168,7 @@ fn find_step(least: Int, greatest: Int, is_met: fn(Int) -> Bool) -> Int? {
 }
 
 fn first_pair(book: Rulebook, trip: Trip, fact: Fact, steps: [Int]) -> Pair? {
+  claim if knows_license(book, trip.driver) { succeeds }
   claim if succeeds and result is some(pair) { is_sound(book, trip, pair) }
   claim if succeeds and result is some(pair) {
     pair.fact == fact and steps.has(min(fact.value(pair.within.trip), fact.value(pair.beyond.trip)))
@@ -196,6 +210,9 @@ fn load_limit(beyond: Trip) -> DecidingLimit {
 // Every right that covers one trip falls short of the other. This names what the first one lacks.
 fn license_limit(book: Rulebook, within: Trip, beyond: Trip) -> DecidingLimit {
   claim if succeeds { meets(within, result) and not meets(beyond, result) }
+  claim if succeeds {
+    result is :license(right, _) and covers(book, right, Papers.of(within))
+  }
 
   decision = decide(book, within)
   terms = decision.entitlement.covering.first() else panic("a covered trip has a right")

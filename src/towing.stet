@@ -35,6 +35,18 @@ pub fn LoadRule.check(self, vehicle: Vehicle, trailer: Trailer?) -> LoadCheck? {
 }
 
 pub fn LoadRule.is_met(self, vehicle: Vehicle, trailer: Trailer?) -> Bool {
+  // A pair names one rule, so it isn't enough that the four are right together.
+  spec vehicle_kg = vehicle.empty_kg + vehicle.load_kg
+  claim result == match (self, trailer) {
+    (:vehicle_weight, _) => vehicle_kg <= vehicle.max_kg
+    (_, none) => true
+    (:trailer_weight, some(towed)) => towed.empty_kg + towed.load_kg <= towed.max_kg
+    (:towed_weight, some(towed)) => towed.empty_kg + towed.load_kg
+      <= if towed.has_brakes { vehicle.tows_braked_kg } else { vehicle.tows_unbraked_kg }
+    (:train_weight, some(towed)) =>
+      vehicle.train_max_kg is not some(most) or vehicle_kg + towed.empty_kg + towed.load_kg <= most
+  }
+
   check = @check(vehicle, trailer) else return true
   check.is_met()
 }
