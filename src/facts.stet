@@ -2,6 +2,7 @@
 // all: kilograms, seats, a day's number, or 0 and 1 for no and yes.
 import time { Date }
 import ./issue_dates { earliest_issue, may_move_issue_to }
+import ./rights { knows_license }
 import ./rulebook { Rulebook }
 import ./trip { Driver, Seats, Trailer, Trip, Vehicle, max_weight }
 
@@ -87,6 +88,11 @@ pub fn Fact.set(self, trip: Trip, value: Int) -> Trip {
 
   claim @value(result) == value
   claim agree_except_in(self, trip, result)
+
+  // No fact is a name, so `decide` accepts the result if it accepts the trip.
+  claim every book: Rulebook {
+    knows_license(book, result.driver) == knows_license(book, trip.driver)
+  }
 
   var changed = trip
   match self {

@@ -61,14 +61,11 @@ proof fn rights_carry_over(a: Rulebook, b: Rulebook, papers: Papers) {
     }
   } by {
     if right.older_rule is some(position) {
-      prove protects(a.older_rules[position], papers.driver)
       prove covers(
         b,
         Right { ..right, older_rule: b.older_rules.find(a.older_rules[position]) },
         papers,
       )
-    } else {
-      prove covers(b, right, papers)
     }
   }
 }

@@ -197,6 +197,12 @@ fn first_pair(book: Rulebook, trip: Trip, fact: Fact, steps: [Int]) -> Pair? {
 }
 
 fn example(book: Rulebook, take trip: Trip) -> Example {
+  claim succeeds == knows_license(book, (old trip).driver)
+  claim if succeeds { identical(result.trip, old trip) and is_judged(book, result) }
+  claim if succeeds and not result.verdict.is_covered {
+    every right: Right { not covers(book, right, Papers.of(result.trip)) }
+  }
+
   verdict = decide(book, trip).verdict
   Example { trip, verdict }
 }
@@ -209,6 +215,7 @@ fn load_limit(beyond: Trip) -> DecidingLimit {
 
 // Every right that covers one trip falls short of the other. This names what the first one lacks.
 fn license_limit(book: Rulebook, within: Trip, beyond: Trip) -> DecidingLimit {
+  claim succeeds == knows_license(book, within.driver)
   claim if succeeds { meets(within, result) and not meets(beyond, result) }
   claim if succeeds {
     result is :license(right, _) and covers(book, right, Papers.of(within))

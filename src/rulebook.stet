@@ -125,23 +125,20 @@ pub fn Rulebook.with_implied(self, name: Str) -> List<Text> {
   }
 
   var names: List<Text> = [name], seen = Set.of(names), next = 0
-  proof comes_with_itself(@categories, name)
   while next < names.size {
-    invariant 0 <= next <= names.size and names.has(name)
     invariant names[0] == name and (next == 0 or @categories.has(name))
-    invariant every other in names { other == name or @categories.has(other) }
     invariant every other: Text { seen.has(other) == names.has(other) }
+
+    // No name gets in without a chain that leads to it.
     invariant every other in names { comes_with(@categories, name, other) }
+
+    // The names before `next` have had all that they imply added.
     invariant every i in 0..next { has_all_implied(@categories, names[i], names) }
 
     spec current = names[next]
     for done, implied in @category(names[next]).implies {
-      invariant next < names.size and names[next] == current and names.has(name)
-      invariant names[0] == name
-      invariant every other in names { other == name or @categories.has(other) }
       invariant every other: Text { seen.has(other) == names.has(other) }
       invariant every other in names { comes_with(@categories, name, other) }
-      invariant every i in 0..next { has_all_implied(@categories, names[i], names) }
       invariant every other in @categories[current].implies[..done] { names.has(other) }
 
       proof one_more_implication(@categories, name, current, implied)

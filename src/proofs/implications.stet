@@ -12,12 +12,6 @@ proof fn chain_is_enough(categories: Map<Text, Category>, held: Str, other: Str,
   claim comes_with(categories, held, other)
 }
 
-pub proof fn comes_with_itself(categories: Map<Text, Category>, held: Str) {
-  claim comes_with(categories, held, held)
-
-  chain_is_enough(categories, held, held, Chain { length: 0 })
-}
-
 proof fn one_more_implication(categories: Map<Text, Category>, held: Str, last: Str, other: Str) {
   require comes_with(categories, held, last)
   require categories.get(last) is some(category) and category.implies.has(other)

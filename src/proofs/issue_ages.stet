@@ -11,7 +11,6 @@ proof fn with_todays_age(book: Rulebook, driver: Driver, line: Size, date: Date)
     is_old_enough(book, driver, line, date)
   }
 
-  rulebook.comes_with_itself(book.categories, held.category)
   prove is_given(book, driver, Right { category: held.category, line })
 }
 
