@@ -99,3 +99,18 @@ test "a combination that no category fits says so" {
   expect explained(trip_of([line("B")], Vehicle { ..van(3500), passenger_seats: 17 }))
     .contains("Categories that fit this combination: none\n")
 }
+
+test "today's right is named before a kept one, wherever its line is" {
+  expect explained(trip_of([line("B", "1990-01-01"), line("C1")], van(7500)))
+    .contains("\n  C1 covers it:\n")
+}
+
+test "each older rule that the driver missed is named" {
+  rule = """
+    "older_rules": [\{"name": "the sixties", "holders_of": "B", "issued_before": "1970-01-01",
+      "grants": [\{"category": "C"}]},
+    """
+  book = Rulebook.parse(classroom_rules.replace(`"older_rules": [`, rule))
+  text = explain(book, trip_of([line("B")], van(7500))).join("\n")
+  expect text.count("the sixties)") == 1 and text.count("before 1997)") == 1
+}

@@ -101,7 +101,11 @@ test "verdicts match the model's, and each explanation supports its verdict" {
     (book, trip) = world(seed)
     verdict = decide(book, trip).verdict
     expect (seed, verdict) == (seed, model_verdict(book, trip))
-    expect explain(book, trip).any(line => line.contains("  NO  ")) == (verdict != :allowed)
+
+    lines = explain(book, trip)
+    expect lines.any(line => line.contains("  NO  ")) == (verdict != :allowed)
+    expect lines.has("License test, by permitted maximums: passed") == is_covered(book, trip)
+    expect lines.has("Load test, by actual weights: failed") == is_overloaded(trip)
     seen.increment(verdict)
   }
 

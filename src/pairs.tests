@@ -114,3 +114,11 @@ test "a pair is found at the heaviest load and the highest towing limits" {
   expect summary(trip_of([line("CE")], vehicle, full))
     .has((:tows_unbraked, 1_000_000_000, 999_999_999))
 }
+
+test "an issue date can move up to the day of the trip, and no further" {
+  var trip = trip_of([line("B", "1996-06-01")], van(7500))
+  trip.date = day("1997-01-01")
+  expect summary(trip).has(days(:issued(0), "1996-12-31", "1997-01-01"))
+  trip.date = day("1996-12-31")
+  expect summary(trip).all(pair => pair.0 != :issued(0))
+}
