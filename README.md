@@ -90,25 +90,46 @@ lines that the two commands print. The library reads no files and no clock.
 
 ## What is proved
 
-These hold for every rulebook and trip for which the library gives an answer.
+These hold for every rulebook and trip, once they've been read, and for every call that returns.
+They're about the values that the library gives, and stop short of the printed text.
 
 - A limit changes its answer exactly at its boundary, which it includes or excludes as its
   comparison says.
+- The categories that are said to fit a combination are exactly those whose definitions fit its
+  plates and seats.
 - Changing a load never changes the license test's outcome, the rights that cover the trip, or the
   categories that fit it.
-- A trip is called overloaded exactly when it breaks a plate or a towing limit, and then it's never
-  allowed. Nor is a trip with an empty license.
-- A trip is covered exactly when one of the rights that were found permits all of it: the vehicle,
-  the trailer, the driver's age, an older rule's period and every restriction code.
-- The two examples of a pair are the given trip but for one fact, in which they're one step apart.
-  They get different verdicts, and only one meets the limit that the pair names. The search gets
-  this by judging both examples of each candidate, and keeping only those that differ.
+- A driver's rights are exactly the categories on the license, those that older rules grant to
+  their holders, and all that those imply, through a chain of any length.
+- A trip is covered exactly when one of those rights permits all of it: the vehicle, the trailer,
+  the driver's age, an older rule's period and every restriction code.
+- Adding older rules never stops a trip from being covered. Striking out a rule never changes the
+  verdict, unless the driver holds its category and it was issued in the rule's period.
+- A trip is called overloaded exactly when it breaks a plate or a towing limit. It's allowed exactly
+  when it's covered and not overloaded, and so never with an empty license.
+- `Rulebook.new`, `decide` and `teaching_pairs` refuse their input exactly when it has a category or
+  a code that the rules don't define.
+- The two examples of a pair are the given trip but for one fact, in which they're exactly one
+  kilogram, seat or day apart, or a yes against a no.
+- They get different verdicts, and only one meets the limit that the pair names. If it names a
+  right, the driver has it, and it covers just that example. The search gets this by judging both
+  examples of each candidate on every call, and keeping only those that differ.
+- A pair never moves an issue date back past the first day on which the driver was old enough for
+  that category, by the age that the license test uses.
 
 ## What is only tested
 
-- Finding a driver's rights, through implied categories and older rules, and that the search finds
-  the nearest pair for each fact. Both are compared with a plain model on random rulebooks.
-- That a pair's step is one kilogram, seat or day, or a yes against a no.
-- That the list of fitting categories is the right one.
-- That valid input gets an answer, and not a refusal or a crash.
-- Reading the files, limits included, and all the wording.
+- That no pair is missing, that each is the nearest for its fact, and their order. A search that
+  found no pairs would meet the claims above. They're compared on random rulebooks with a plain
+  model, which has its own list of facts and its own ranges for them.
+- That the limit in a pair is one of those that its right sets, and is given with the right code.
+- That valid input never makes the library crash or run forever.
+- Reading the files, limits included, and the command's exit codes.
+- All the wording, and the figures and reasons that an explanation shows. The words for each
+  comparison are set beside the weights that it allows, and each fact's name beside its value.
+
+## What is checked at run time
+
+A trip or an older rule is checked when it's read or built, and so is each example of a pair: the
+ranges of weights, an empty weight within its permitted maximum, the order of birth, issue and trip,
+and a period that isn't empty.
