@@ -1,3 +1,4 @@
+import ./decision { decide }
 import ./facts { facts_of }
 import ./samples { classroom, line, trailer, trip_of, van }
 import ./trip { Trailer, Vehicle }
@@ -88,4 +89,12 @@ test "a pair at an excluded boundary says that it's excluded" {
                17  not covered by the license
        For D1, the number of passenger seats must be under 17.
     """
+}
+
+test "a limit in one of a category's trailer options isn't taught as the whole rule" {
+  // B covers 4,250 kg here, so it's false that B's combinations must be at most 3,500 kg.
+  expect decide(classroom(), trip_of([line("B")], van(3500), trailer(750))).verdict == :allowed
+  expect lesson(classroom(), trip_of([line("B")], van(2400), trailer(1300)))[3]
+    == "   For B, unless the trailer's permitted maximum is at most 750 kg, "
+      + "the combined permitted maximum must be at most 3,500 kg."
 }
