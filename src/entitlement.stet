@@ -47,8 +47,11 @@ pub fn Condition.is_met(self, papers: Papers) -> Bool {
   }
 }
 
-// A condition, with the restriction code that sets it if one does.
-pub data Requirement { condition: Condition, code: Text? = none }
+pub data Requirement {
+  condition: Condition,
+  code: Text? = none,              // The restriction code that sets it, if one does.
+  unless: List<List<Limit>> = [],  // For a limit from a trailer option, the options that lack it.
+}
 
 // All that one right asks of a trip.
 pub data Terms {
@@ -183,8 +186,21 @@ pub fn Terms.unmet(self, papers: Papers) -> List<Requirement> {
 // Returns all that a covered trip meets: the requirements, and the first option that its trailer
 // fits.
 pub fn Terms.relied_on(self, papers: Papers) -> List<Requirement> {
+  // A student is taught each of these as a rule, so no other covered trip may break one.
+  claim every other: Papers {
+    if @are_met(other)
+        and (other.ratings.trailer_max_kg is none) == (papers.ratings.trailer_max_kg is none) {
+      every requirement in result { keeps_to(requirement, other) }
+    }
+  }
+
   if papers.ratings.trailer_max_kg is none { return @requirements }
   option = @trailers.first_where(limits => limits.all(limit => limit.is_met(papers.ratings)))
     else panic("a covered trailer fits an option")
   @requirements + limit_requirements(option, none)
+}
+
+spec fn keeps_to(requirement: Requirement, papers: Papers) -> Bool {
+  requirement.condition.is_met(papers)
+    or any option in requirement.unless { meets_all(option, papers) }
 }
