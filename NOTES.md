@@ -38,6 +38,8 @@
 - Names are compared exactly. A circumstance that no code needs is ignored.
 - An explanation names one covering right, preferring today's rules. A refusal lists each right in
   force, and an older rule from another period only if it would have covered the trip.
+- Where a category has several trailer options, a limit from one is always given with the others
+  that get around it.
 - For the license test, pairs vary the permitted maximums, the vehicle's empty weight, the seats,
   the trip's day, an issue date or a circumstance. For the load test, they vary a load, a towing
   limit or the brakes. They never add or remove a trailer, a category or a code.

@@ -26,7 +26,7 @@ the second is a trip. The sample rules are for a classroom, and aren't any count
     1. Change only the vehicle's permitted maximum (now 2,400 kg):
          2,200 kg  allowed
          2,201 kg  not covered by the license
-       For B, the combined permitted maximum must be at most 3,500 kg.
+       For B, unless the trailer's permitted maximum is at most 750 kg, the combined permitted maximum must be at most 3,500 kg.
     ...
 
 `check` exits with 0 if the trip is allowed, and 1 if it isn't. Both exit with 2 for bad input,

@@ -188,16 +188,28 @@ pub fn Terms.unmet(self, papers: Papers) -> List<Requirement> {
 pub fn Terms.relied_on(self, papers: Papers) -> List<Requirement> {
   // A student is taught each of these as a rule, so no other covered trip may break one.
   claim every other: Papers {
-    if @are_met(other)
-        and (other.ratings.trailer_max_kg is none) == (papers.ratings.trailer_max_kg is none) {
-      every requirement in result { keeps_to(requirement, other) }
+    if @are_met(other) returns is_met {
+      if is_met
+          and (other.ratings.trailer_max_kg is none) == (papers.ratings.trailer_max_kg is none) {
+        every requirement in result { keeps_to(requirement, other) }
+      }
     }
   }
 
-  if papers.ratings.trailer_max_kg is none { return @requirements }
+  // Nor is a rule weakened by a way around it that the category doesn't have.
+  claim every requirement in result {
+    @requirements.has(requirement) or every option in requirement.unless { @trailers.has(option) }
+  }
+
+  covers_any_trailer = @trailers.any(limits => limits.is_empty())
+  if papers.ratings.trailer_max_kg is none or covers_any_trailer { return @requirements }
   option = @trailers.first_where(limits => limits.all(limit => limit.is_met(papers.ratings)))
     else panic("a covered trailer fits an option")
-  @requirements + limit_requirements(option, none)
+  @requirements + option.map(limit => trailer_requirement(limit, @trailers))
+}
+
+fn trailer_requirement(limit: Limit, options: [List<Limit>]) -> Requirement {
+  Requirement { condition: :limit(limit), unless: options.filter(option => not option.has(limit)) }
 }
 
 spec fn keeps_to(requirement: Requirement, papers: Papers) -> Bool {

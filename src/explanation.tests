@@ -12,7 +12,7 @@ test "an allowed trip shows the right that covers it, and all that it meets" {
         ok  the driver must be at least 17: 56
         ok  the vehicle's permitted maximum must be at most 3,500 kg: 2,200 kg
         ok  the number of passenger seats must be at most 8: 2
-        ok  the combined permitted maximum must be at most 3,500 kg: 3,500 kg
+        ok  unless the trailer's permitted maximum is at most 750 kg, the combined permitted maximum must be at most 3,500 kg: 3,500 kg
       Categories that fit this combination: B, B96, BE, BE-old
 
     Load test, by actual weights: passed
@@ -113,4 +113,33 @@ test "each older rule that the driver missed is named" {
   book = Rulebook.parse(classroom_rules.replace(`"older_rules": [`, rule))
   text = explain(book, trip_of([line("B")], van(7500))).join("\n")
   expect text.count("the sixties)") == 1 and text.count("before 1997)") == 1
+}
+
+// The lines about the trailer, for a 750 kg one behind a van, if B has these trailer options.
+fn trailer_lines(options: Str) -> List<Text> {
+  rules = classroom_rules.replace(`[["trailer_max <= 750"], ["combined_max <= 3500"]]`, options)
+  explain(Rulebook.parse(rules), trip_of([line("B")], van(3500), trailer(750)))
+    .filter(text => text.contains("the trailer's"))
+}
+
+test "a trailer's limit is given with each option that lacks it, and with no other" {
+  options = """
+    [["trailer_max <= 750", "trailer_max < vehicle_empty"],
+      ["trailer_max <= 750", "passenger_seats < 2"], ["combined_max <= 3500"]]
+    """
+  expect trailer_lines(options) == [
+    "    ok  unless the combined permitted maximum is at most 3,500 kg, "
+      + "the trailer's permitted maximum must be at most 750 kg: 750 kg",
+    "    ok  unless the trailer's permitted maximum is at most 750 kg "
+      + "and the number of passenger seats is under 2, "
+      + "or the combined permitted maximum is at most 3,500 kg, "
+      + "the trailer's permitted maximum must be under the vehicle's empty weight: "
+      + "750 kg against 2,000 kg",
+  ]
+}
+
+test "a category with one trailer option has no exception, and one for any trailer has no limit" {
+  expect trailer_lines(`[["trailer_max <= 750"]]`)
+    == ["    ok  the trailer's permitted maximum must be at most 750 kg: 750 kg"]
+  expect trailer_lines(`[["trailer_max <= 750"], []]`) == []
 }

@@ -10,12 +10,12 @@ test "a pair shows its fact, both verdicts and the limit" {
     1. Change only the trailer's permitted maximum (now 800 kg):
            750 kg  allowed
            751 kg  not covered by the license
-       For B, the trailer's permitted maximum must be at most 750 kg.
+       For B, unless the combined permitted maximum is at most 3,500 kg, the trailer's permitted maximum must be at most 750 kg.
 
     2. Change only the vehicle's permitted maximum (now 3,500 kg):
          2,700 kg  allowed
          2,701 kg  not covered by the license
-       For B, the combined permitted maximum must be at most 3,500 kg.
+       For B, unless the trailer's permitted maximum is at most 750 kg, the combined permitted maximum must be at most 3,500 kg.
 
     3. Change only the day that B was issued (now 2020-06-01):
        1996-12-31  allowed

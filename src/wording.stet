@@ -24,13 +24,13 @@ pub fn right(book: Rulebook, driver: Driver, given: Right) -> Text {
   }
 }
 
-pub fn limit(given: Limit) -> Text {
+pub fn limit(given: Limit, verb: Str = "must be") -> Text {
   bound = match given.bound {
     :fixed(number) => amount(given.measure, number)
     :measured(other) => "{other.title}"
   }
 
-  "{given.measure.title} must be {given.comparison.words} {bound}"
+  "{given.measure.title} {verb} {given.comparison.words} {bound}"
 }
 
 pub fn requirement(book: Rulebook, driver: Driver, given: Requirement) -> Text {
@@ -44,8 +44,15 @@ pub fn requirement(book: Rulebook, driver: Driver, given: Requirement) -> Text {
     :circumstance(name) => "the trip must have \"{name}\""
   }
 
-  code = given.code else return demand
-  "by code {code} ({book.codes[code].meaning}), {demand}"
+  rule = exceptions(given.unless) + demand
+  code = given.code else return rule
+  "by code {code} ({book.codes[code].meaning}), {rule}"
+}
+
+fn exceptions(options: [List<Limit>]) -> Text {
+  if options.is_empty() { return "" }
+  clauses = options.map(option => option.map(each => limit(each, "is")).join(" and "))
+  "unless {clauses.join(", or ")}, "
 }
 
 pub table load_rule(rule: LoadRule) -> Str {
