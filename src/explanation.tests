@@ -143,3 +143,11 @@ test "a category with one trailer option has no exception, and one for any trail
     == ["    ok  the trailer's permitted maximum must be at most 750 kg: 750 kg"]
   expect trailer_lines(`[["trailer_max <= 750"], []]`) == []
 }
+
+test "a right that two of an older rule's grants lead to is listed once" {
+  // BE is granted outright, and is implied by C1E too.
+  grants = `{"category": "BE", "codes": ["107"]}, {"category": "C1E"`
+  book = Rulebook.parse(classroom_rules.replace(`{"category": "C1E"`, grants))
+  lines = explain(book, trip_of([line("B", "1990-01-01")], van(9000)))
+  expect lines.count(text => text.starts_with("  BE (kept with B")) == 1
+}
