@@ -20,6 +20,8 @@ pub fn rights_of(book: Rulebook, driver: Driver) -> List<Right> {
     every right: Right { result.has(right) == is_given(book, driver, right) }
   }
 
+  claim if succeeds { result.all_distinct(right => right) }
+
   check_codes(book.codes, driver.codes)
 
   var rights = List<Right>()
