@@ -45,7 +45,8 @@ pub fn rights_of(book: Rulebook, driver: Driver) -> List<Right> {
     rights.append(kept_rights(book, line, held.category))
   }
 
-  rights
+  // Several of an older rule's grants may lead to the same right.
+  Set.of(rights).keys()
 }
 
 pub spec fn knows_license(book: Rulebook, driver: Driver) -> Bool {
