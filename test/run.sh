@@ -35,3 +35,15 @@ expect_text err 'no such file or folder'
 
 expect_exit 0 "$PROGRAM" --help
 expect_text out usage
+
+# An answer that can't be written mustn't pass for a verdict, whichever the verdict is.
+to_full_disk() { "$@" > /dev/full; }
+
+if [ -c /dev/full ]; then
+  for trip in "$examples/horsebox.json" trip.json; do
+    for command in check pairs; do
+      expect_exit 2 to_full_disk "$PROGRAM" "$command" "$examples/rules.json" "$trip"
+      expect_text err 'standard output'
+    done
+  done
+fi
