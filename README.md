@@ -30,7 +30,8 @@ the second is a trip. The sample rules are for a classroom, and aren't any count
     ...
 
 `check` exits with 0 if the trip is allowed, and 1 if it isn't. Both exit with 2 for bad input,
-which includes a misspelled field, and a category or a code that the rules don't define.
+which includes a misspelled field, and a category or a code that the rules don't define. They
+also exit with 2 if the answer can't be written.
 
 ## Writing the rules
 

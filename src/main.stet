@@ -46,7 +46,7 @@ fn read_trip(file: cli.File) -> Trip {
 
 // The lines have names from the files in them, which mustn't be able to control the terminal.
 fn print_lines(lines: [Text]) {
-  for line in lines { Console.print(printf.replace_control_chars(line)) }
+  io.with_stdout(add => for line in lines { add("{printf.replace_control_chars(line)}\n") })
 }
 
 fn run(command: Command) -> u8 {
@@ -70,6 +70,7 @@ fn main() -> u8 {
     message = match e {
       BadInput(input) => input.message
       UnknownName(name) => "in the driver's license: {name}"
+      io.Error(error) => "{error.unquoted()}"
     }
 
     io.report(2, "what-may-i-drive: {system.unquoted_line(message)}")
