@@ -151,3 +151,21 @@ test "a right that two of an older rule's grants lead to is listed once" {
   lines = explain(book, trip_of([line("B", "1990-01-01")], van(9000)))
   expect lines.count(text => text.starts_with("  BE (kept with B")) == 1
 }
+
+test "a refusal gives all the limits that a trailer breaks in an option, and none that it meets" {
+  too_heavy = "the trailer's permitted maximum must be at most the vehicle's empty weight"
+  expect explain(classroom(), trip_of([line("C1E")], van(7500), trailer(4500)))[4]
+    == "    NO  {too_heavy}: 4,500 kg against 2,000 kg"
+  expect explain(classroom(), trip_of([line("C1E")], van(7500), trailer(4501)))[4]
+    == "    NO  the combined permitted maximum must be at most 12,000 kg: 12,001 kg, "
+      + "and {too_heavy}: 4,501 kg against 2,000 kg"
+}
+
+test "each line that missed an older rule is shown with its own date" {
+  license = [line("D1"), line("B", "1998-02-03"), line("B", "2004-05-06")]
+  expect explain(classroom(), trip_of(license, van(7500))).filter(text => text.contains("issued"))
+    == [
+      "    NO  B must have been issued before 1997-01-01: 1998-02-03",
+      "    NO  B must have been issued before 1997-01-01: 2004-05-06",
+    ]
+}

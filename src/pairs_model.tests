@@ -2,9 +2,11 @@
 // shares only types with the library: it has its own list of facts, and its own idea of how far
 // each can go.
 import time { Date }
+import ./entitlement { Requirement }
 import ./facts { Fact }
 import ./model { has_reached, is_covered, is_overloaded, model_verdict }
 import ./pairs { teaching_pairs }
+import ./rights { Right }
 import ./rulebook { Rulebook }
 import ./trip { Kg, Trip }
 import ./worlds { circumstances, last_telling_day, last_telling_number, world }
@@ -169,4 +171,48 @@ test "the pairs are exactly those that a walk finds, in order, with the model's 
 
   // That's every fact: eleven plain ones, three license lines and two circumstances.
   expect seen.size == 16
+}
+
+// Says whether the rulebook puts this requirement on this right, with this code and these
+// exceptions.
+fn is_set_for(book: Rulebook, trip: Trip, right: Right, asked: Requirement) -> Bool {
+  if asked.code is some(name) {
+    codes = trip.driver.codes + trip.driver.license[right.line].codes + right.granted_codes
+    return codes.has(name) and asked.unless.is_empty() and match asked.condition {
+      :limit(limit) => book.codes[name].limits.has(limit)
+      :circumstance(need) => book.codes[name].needs.has(need)
+      else => false
+    }
+  }
+
+  category = book.categories[right.category]
+  if asked.condition is :limit(limit) and not category.vehicle.has(limit) {
+    return category.trailers.any(option => option.has(limit))
+      and category.trailers.all(option => option.has(limit) != asked.unless.has(option))
+  }
+
+  rule = right.older_rule.map(position => book.older_rules[position])
+  asked.unless.is_empty() and match asked.condition {
+    :limit(_) => true
+    :min_age(years) => years == (rule?.min_age else category.min_age)
+    :issued_from(line, first) => line == right.line and rule?.issued_from == first
+    :issued_before(line, end) => line == right.line and rule?.issued_before == end
+    :circumstance(_) => false
+  }
+}
+
+test "a pair's limit is one that the rulebook sets for its right, by the code that it names" {
+  set_time_limit(120s)
+  var with_code = 0, with_exception = 0
+  for seed in 0..3000 {
+    (book, trip) = world(seed)
+    for pair in teaching_pairs(book, trip) {
+      :license(right, asked) = pair.limit else continue
+      expect (seed, is_set_for(book, trip, right, asked)) == (seed, true)
+      with_code += Int(asked.code is not none)
+      with_exception += Int(not asked.unless.is_empty())
+    }
+  }
+
+  expect with_code > 100 and with_exception > 20
 }
