@@ -169,3 +169,11 @@ test "each line that missed an older rule is shown with its own date" {
       "    NO  B must have been issued before 1997-01-01: 2004-05-06",
     ]
 }
+
+test "two rights that differ only in a code that the trip obeys aren't explained twice" {
+  // BE is granted with no code, and comes with C1E's code 107 too.
+  grants = `{"category": "BE"}, {"category": "C1E"`
+  book = Rulebook.parse(classroom_rules.replace(`{"category": "C1E"`, grants))
+  lines = explain(book, trip_of([line("B", "1990-01-01")], van(8000)))
+  expect lines.count(text => text.starts_with("  BE (kept with B")) == 1
+}
