@@ -128,3 +128,14 @@ test "a code never widens a license, and another line or an older rule never nar
   expect was_covered or not decide(book, shorter).verdict.is_covered
   expect was_covered or not decide(todays_rules, trip).verdict.is_covered
 }
+
+test "an explanation never repeats a right's paragraph" {
+  for seed in 0..2000 {
+    (book, trip) = world(seed)
+
+    // A right's reasons are indented below its heading.
+    text = explain(book, trip).join("\n").replace("\n    ", " ")
+    paragraphs = text.lines().filter(line => line.contains("cover it:"))
+    expect (seed, Set.of(paragraphs).size) == (seed, paragraphs.size)
+  }
+}
