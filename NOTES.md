@@ -37,7 +37,8 @@
   birth. Licenses don't expire.
 - Names are compared exactly. A circumstance that no code needs is ignored.
 - An explanation names one covering right, preferring today's rules. A refusal lists each right in
-  force, and an older rule from another period only if it would have covered the trip.
+  force, and an older rule from another period only if it would have covered the trip. Rights
+  that would read the same are listed once.
 - Where a category has several trailer options, a limit from one is always given with the others
   that get around it.
 - For the license test, pairs vary the permitted maximums, the vehicle's empty weight, the seats,

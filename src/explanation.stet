@@ -47,7 +47,9 @@ fn license_lines(book: Rulebook, papers: Papers, entitlement: Entitlement) -> Li
   var just_missed = entitlement.falling_short.filter(terms => only_misses_period(terms, papers))
   just_missed.dedup_by(terms => (terms.right.line, terms.right.older_rule))
 
-  (in_force + just_missed).flat_map(terms => shortfall_lines(book, papers, terms))
+  // Two rights read the same if they differ only in a code that the trip obeys.
+  paragraphs = (in_force + just_missed).map(terms => shortfall_lines(book, papers, terms))
+  Set.of(paragraphs).keys().flat_map(lines => lines)
 }
 
 fn period_misses(terms: Terms, papers: Papers) -> Int {
