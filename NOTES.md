@@ -1,9 +1,15 @@
 # Notes
 
 ## Open questions
+- **Should a license that was issued to someone too young be refused?** For now it's taken as given,
+  since earlier ages may have been lower. So a mistyped year can gain an older rule without warning:
+  born in 1995, with B "issued" in 1996, is allowed a 7,500 kg lorry. A pair may move such a date
+  forward, to a day on which the driver was still too young. Refusing it would mean that the rules
+  must list every earlier minimum age.
 - **Does an older rule protect a category that is only implied?** For now it doesn't. It applies to
   a category that is printed on the license, by that line's issue date, and one older rule never
-  leads to another. An instructor who wants more can add a rule for each category.
+  leads to another. So BE from 1990, with no line for B, doesn't keep the lorries that B from 1990
+  does. An instructor who wants more can add a rule for each category.
 - **Whose minimum age counts for an implied category?** For now, that of the category that is used.
   A driver of 19 who holds C (21) may drive what C1 (18) covers.
 - **Should a trip that is wrong in two ways get teaching pairs?** For now, if no single fact can
@@ -11,6 +17,8 @@
 - **May a pair use an issue date after an older rule's lower age has ended, and before the driver
   reaches today's?** For now it may, if the driver was old enough during that rule's period.
   Otherwise a driver of 19 who just missed "C at 18" wouldn't get the pair at its last day.
+  The cost is that a pair can call "C issued at 19, in 1989" allowed, though "C at 18" ended in
+  1988. A stricter rule would ask that C could have been issued on the covered example's date.
 
 ## Rules that must always hold
 1. A weight limit is exact to the kilogram, and its boundary is included or excluded as the table
@@ -21,8 +29,8 @@
    vehicle, the trailer, my age and every restriction code.
 5. An older rule protects only licenses issued in its period, and never takes a right away.
 6. The two examples of a teaching pair differ in one fact, and get two different verdicts.
-7. A pair never moves an issue date to before the driver was old enough for that category, by the
-   age that the license test uses.
+7. A pair never moves an issue date back to before the driver was first old enough for that
+   category, by the age that the license test uses.
 
 ## Other rules
 - A weight is a whole number of kilograms up to 1,000,000,000. An empty weight is from 1 kg to the

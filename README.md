@@ -101,7 +101,7 @@ They're about the values that the library gives, and stop short of the printed t
 - Changing a load never changes the license test's outcome, the rights that cover the trip, or the
   categories that fit it.
 - A driver's rights are exactly the categories on the license, those that older rules grant to
-  their holders, and all that those imply, through a chain of any length.
+  their holders, and all that those imply, through a chain of any length. None is given twice.
 - A trip is covered exactly when one of those rights permits all of it: the vehicle, the trailer,
   the driver's age, an older rule's period and every restriction code.
 - Adding older rules never stops a trip from being covered. Striking out a rule never changes the
@@ -116,14 +116,19 @@ They're about the values that the library gives, and stop short of the printed t
   right, the driver has it, and it covers just that example. The search gets this by judging both
   examples of each candidate on every call, and keeping only those that differ.
 - A pair never moves an issue date back past the first day on which the driver was old enough for
-  that category, by the age that the license test uses.
+  that category, by the age that the license test uses. The driver may still be too young on a later
+  day, if an older rule's lower age had ended by then (see NOTES.md).
+- The reasons why a right covers a trip are true rules: no other trip that it covers breaks one,
+  except by a trailer option that is named with it, or by having no trailer. That pairs and
+  explanations pass these reasons on unchanged is only tested.
 
 ## What is only tested
 
 - That no pair is missing, that each is the nearest for its fact, and their order. A search that
   found no pairs would meet the claims above. They're compared on random rulebooks with a plain
   model, which has its own list of facts and its own ranges for them.
-- That the limit in a pair is one of those that its right sets, and is given with the right code.
+- That the limit in a pair is one of those that its right sets, and is given with the right code
+  and exceptions.
 - That valid input never makes the library crash or run forever.
 - Reading the files, limits included, and the command's exit codes.
 - All the wording, and the figures and reasons that an explanation shows. The words for each
