@@ -6,14 +6,6 @@
   born in 1995, with B "issued" in 1996, is allowed a 7,500 kg lorry. A pair may move such a date
   forward, to a day on which the driver was still too young. Refusing it would mean that the rules
   must list every earlier minimum age.
-- **Does an older rule protect a category that is only implied?** For now it doesn't. It applies to
-  a category that is printed on the license, by that line's issue date, and one older rule never
-  leads to another. So BE from 1990, with no line for B, doesn't keep the lorries that B from 1990
-  does. An instructor who wants more can add a rule for each category.
-- **Whose minimum age counts for an implied category?** For now, that of the category that is used.
-  A driver of 19 who holds C (21) may drive what C1 (18) covers.
-- **Should a trip that is wrong in two ways get teaching pairs?** For now, if no single fact can
-  change the license test or the load test, there is no deciding limit and so no pair.
 - **May a pair use an issue date after an older rule's lower age has ended, and before the driver
   reaches today's?** For now it may, if the driver was old enough during that rule's period.
   Otherwise a driver of 19 who just missed "C at 18" wouldn't get the pair at its last day.
@@ -39,6 +31,11 @@
   so nose weight and axle limits play no part. The train limit applies only with a trailer.
 - With no trailer, `trailer_max` is 0 and `combined_max` is the vehicle's permitted maximum.
 - One right has to cover the whole trip. C1 for the van and BE for the trailer don't add up.
+- An older rule protects only a category that is printed on the license, by that line's issue date,
+  and one older rule never leads to another. So BE from 1990, with no line for B, doesn't keep the
+  lorries that B from 1990 does.
+- The minimum age on a trip is that of the category used, unless the older rule that gives it sets
+  its own. A driver of 19 who holds C (21) may drive what C1 (18) covers.
 - A line's codes restrict all that it implies or keeps, and a grant's codes all that it implies.
 - Someone born on February 29 comes of age on March 1 in other years.
 - A trip dated before a category was issued is bad input, and so is an issue before the driver's
@@ -55,5 +52,6 @@
 - An allowed trip gets pairs for both tests, and any other trip only for the tests that it fails.
   Each fact gives its nearest pair in each direction. Pairs with an allowed side come first, then
   weights before other facts, then the nearest.
+- A trip that no single fact decides gets no pair.
 - An older rule's `min_age` makes a driver old enough for a category on the license only if the rule
   is for its holders and gives that category too, and only from a day in the rule's period.
