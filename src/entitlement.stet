@@ -2,7 +2,7 @@
 // loads in them.
 import time { Date }
 import ./limits { Limit, Ratings }
-import ./rights { Right, is_given }
+import ./rights { Right }
 import ./rulebook { Age, Rulebook, allows_trailer }
 import ./trip { Driver, Trip }
 
@@ -149,19 +149,6 @@ spec fn is_in_time(book: Rulebook, right: Right, issued: Date, min_age: Age, age
   rule = book.older_rules.get(position) else return false
   if rule.issued_from is some(first) and issued < first { return false }
   issued < rule.issued_before and age >= (rule.min_age else min_age)
-}
-
-// Had a line been issued on this day, the driver would have had the age that one of its rights asks
-// for the line's own category.
-pub spec fn is_old_enough(book: Rulebook, driver: Driver, line: Size, date: Date) -> Bool {
-  held = driver.license.get(line) else return false
-  category = book.categories.get(held.category) else return false
-  driver.born <= date and any right: Right {
-    right.line == line
-      and right.category == held.category
-      and is_given(book, driver, right)
-      and is_in_time(book, right, date, category.min_age, driver.age_on(date))
-  }
 }
 
 spec fn meets_all(limits: [Limit], papers: Papers) -> Bool {

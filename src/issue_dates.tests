@@ -1,6 +1,6 @@
 import ./decision { decide }
 import ./pairs { teaching_pairs }
-import ./rulebook { Category, Definitions, Grant }
+import ./rulebook { Category, Definitions, Grant, OlderRule }
 import ./samples { classroom, day, line, trailer, van }
 import ./trip { LicenseLine, Trailer, Trip }
 
