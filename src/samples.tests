@@ -39,3 +39,36 @@ pub fn trip_of(take license: List<LicenseLine>, vehicle: Vehicle, towed: Trailer
     trailer: towed,
   }
 }
+
+// A trip with no trailer, by a driver who has one line on the license.
+pub fn trip_by(born: Str, take held: LicenseLine, max_kg: Kg) -> Trip {
+  var trip = trip_of([held], van(max_kg))
+  trip.driver.born = day(born)
+  trip
+}
+
+// B is issued at 17, and used to come with C1.
+pub fn car_rules() -> Rulebook {
+  Rulebook.parse("""
+    \{"categories": \{
+      "B": \{"min_age": 17, "vehicle": ["vehicle_max <= 3500"],
+        "trailers": [["trailer_max <= 750"], ["combined_max <= 3500"]]},
+      "C1": \{"min_age": 18, "vehicle": ["vehicle_max > 3500", "vehicle_max <= 7500"]}},
+    "older_rules": [\{"name": "car licenses before 1997", "holders_of": "B",
+      "issued_before": "1997-01-01", "grants": [\{"category": "C1"}]}]}
+    """)
+}
+
+// C is issued at 21, and was issued at 18 until a year before it stopped coming with C-old.
+pub fn lorry_rules() -> Rulebook {
+  Rulebook.parse("""
+    \{"categories": \{
+      "C": \{"min_age": 21, "vehicle": ["vehicle_max <= 18000"]},
+      "C-old": \{"min_age": 21, "vehicle": ["vehicle_max <= 32000"]}},
+    "older_rules": [
+      \{"name": "C at 18", "holders_of": "C", "issued_before": "1989-01-01", "min_age": 18,
+        "grants": [\{"category": "C"}]},
+      \{"name": "lorry licenses before 1990", "holders_of": "C", "issued_before": "1990-01-01",
+        "grants": [\{"category": "C-old"}]}]}
+    """)
+}
