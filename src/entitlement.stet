@@ -1,6 +1,7 @@
 // The license test: whether a right covers a trip. It sees only the trip's papers, which have no
 // loads in them.
 import time { Date }
+import ./issue_ages { is_old_enough }
 import ./limits { Limit, Ratings }
 import ./rights { Right }
 import ./rulebook { Age, Rulebook, allows_trailer }
@@ -136,6 +137,7 @@ pub spec fn permits(book: Rulebook, right: Right, papers: Papers) -> Bool {
   line = papers.driver.license.get(right.line) else return false
   category = book.categories.get(right.category) else return false
   is_in_time(book, right, line.issued, category.min_age, papers.age())
+    and (right.older_rule is none or is_old_enough(book, papers.driver, right.line, line.issued))
     and meets_all(category.vehicle, papers)
     and (papers.ratings.trailer_max_kg is none
       or any option in category.trailers { meets_all(option, papers) })

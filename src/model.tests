@@ -6,7 +6,7 @@ import ./explanation { explain }
 import ./limits { Limit, Measure }
 import ./rulebook { Rulebook }
 import ./trip { Trip }
-import ./worlds { world }
+import ./worlds { world, world_of_ages }
 
 fn amount(measure: Measure, trip: Trip) -> Int {
   trailer_max = trip.trailer?.max_kg else 0
@@ -41,8 +41,25 @@ fn obeys_codes(book: Rulebook, names: [Text], trip: Trip) -> Bool {
   )
 }
 
-pub fn has_reached(age: u8, born: Date, date: Date) -> Bool {
+fn has_reached(age: u8, born: Date, date: Date) -> Bool {
   (date.year, date.month, date.day) >= (born.year + Int(age), born.month, born.day)
+}
+
+fn leads_to(book: Rulebook, from: Str, to: Str, depth: Int) -> Bool {
+  from == to
+    or (depth > 0
+      and book.categories[from].implies.any(next => leads_to(book, next, to, depth - 1)))
+}
+
+pub fn may_be_issued(book: Rulebook, category: Str, born: Date, date: Date) -> Bool {
+  has_reached(book.categories[category].min_age, born, date)
+    or book.older_rules.any(
+      rule => rule.holders_of == category
+        and (rule.issued_from else date) <= date
+        and date < rule.issued_before
+        and (rule.min_age is some(age) and has_reached(age, born, date))
+        and rule.grants.any(grant => leads_to(book, grant.category, category, book.categories.size))
+    )
 }
 
 // Tries every chain of implications of up to `depth` steps.
@@ -60,6 +77,7 @@ pub fn is_covered(book: Rulebook, trip: Trip) -> Bool {
   for line in trip.driver.license {
     if not obeys_codes(book, trip.driver.codes + line.codes, trip) { continue }
     if category_covers(book, line.category, none, trip, depth) { return true }
+    if not may_be_issued(book, line.category, trip.driver.born, line.issued) { continue }
     for rule in book.older_rules {
       if rule.holders_of != line.category or line.issued >= rule.issued_before { continue }
       if rule.issued_from is some(first) and line.issued < first { continue }
@@ -110,6 +128,31 @@ test "verdicts match the model's, and each explanation supports its verdict" {
   }
 
   expect Verdict.all.all(verdict => seen[verdict] > 500)
+}
+
+test "verdicts match the model's wherever an issue falls among birthdays and periods" {
+  var too_young = 0, by_an_earlier_age = 0
+  for seed in 0..3000 {
+    (book, trip) = world_of_ages(seed)
+    verdict = decide(book, trip).verdict
+    expect (seed, verdict) == (seed, model_verdict(book, trip))
+
+    lines = explain(book, trip)
+    expect lines.any(line => line.contains("  NO  ")) == (verdict != :allowed)
+    too_young += Int(lines.any(line => line.contains("NO  the driver must have been old enough")))
+    by_an_earlier_age += Int(
+      verdict == :allowed
+        and trip.driver.license.all(
+          line => not has_reached(
+            book.categories[line.category].min_age,
+            trip.driver.born,
+            line.issued,
+          )
+        )
+    )
+  }
+
+  expect too_young > 100 and by_an_earlier_age > 100
 }
 
 test "a code never widens a license, and another line or an older rule never narrows it" (

@@ -2,6 +2,7 @@
 // only in their older rules. There's no code here.
 import ./decision { covers, decide }
 import ./entitlement { Papers }
+import ./issue_ages { is_old_enough }
 import ./rights { Right }
 import ./rulebook { OlderRule, Rulebook }
 import ./trip { Driver, Trip }
@@ -20,12 +21,13 @@ pub proof fn never_take_a_right_away(before: Rulebook, after: Rulebook, trip: Tr
   rights_carry_over(before, after, Papers.of(trip))
 }
 
-// Striking out rules whose periods the license wasn't issued in doesn't change the verdict.
+// Striking out a rule doesn't change the verdict, unless a line of its category was issued in its
+// period to a driver who was old enough.
 pub proof fn protect_only_their_period(full: Rulebook, cut: Rulebook, trip: Trip) {
   require differ_only_in_older_rules(full, cut)
   require every rule in cut.older_rules { full.older_rules.has(rule) }
   require every rule in full.older_rules {
-    cut.older_rules.has(rule) or not protects(rule, trip.driver)
+    cut.older_rules.has(rule) or not protects(full, rule, trip.driver)
   }
 
   claim if decide(full, trip) returns with_them {
@@ -40,11 +42,12 @@ spec fn differ_only_in_older_rules(a: Rulebook, b: Rulebook) -> Bool {
   identical(a.categories, b.categories) and identical(a.codes, b.codes)
 }
 
-spec fn protects(rule: OlderRule, driver: Driver) -> Bool {
-  any line in driver.license {
+spec fn protects(book: Rulebook, rule: OlderRule, driver: Driver) -> Bool {
+  any position, line in driver.license {
     line.category == rule.holders_of
       and (rule.issued_from else line.issued) <= line.issued
       and line.issued < rule.issued_before
+      and is_old_enough(book, driver, position, line.issued)
   }
 }
 
@@ -52,7 +55,7 @@ spec fn protects(rule: OlderRule, driver: Driver) -> Bool {
 proof fn rights_carry_over(a: Rulebook, b: Rulebook, papers: Papers) {
   require differ_only_in_older_rules(a, b)
   require every rule in a.older_rules {
-    b.older_rules.has(rule) or not protects(rule, papers.driver)
+    b.older_rules.has(rule) or not protects(a, rule, papers.driver)
   }
 
   claim every right: Right {

@@ -2,6 +2,7 @@
 import ./decision { Decision, Verdict, covers, decide }
 import ./entitlement { Condition, Papers, Requirement }
 import ./facts { Fact, agree_except_in, are_one_step_apart, facts_of }
+import ./issue_ages { is_old_enough }
 import ./issue_dates { may_move_issue_to }
 import ./rights { Right, knows_license }
 import ./rulebook { Rulebook }
@@ -68,6 +69,8 @@ spec fn is_sound(book: Rulebook, trip: Trip, pair: Pair) -> Bool {
     and meets(within.trip, pair.limit)
     and not meets(beyond.trip, pair.limit)
     and names_a_right_that_decides(book, pair.limit, within.trip, beyond.trip)
+    and keeps_nothing_for_a_child(book, within)
+    and keeps_nothing_for_a_child(book, beyond)
 }
 
 // A limit of the license is named with a right that the driver has, and that covers only one side.
@@ -79,6 +82,17 @@ spec fn names_a_right_that_decides(
 ) -> Bool {
   :license(right, _) = limit else return true
   covers(book, right, Papers.of(within)) and not covers(book, right, Papers.of(beyond))
+}
+
+// An example that is called covered has a right of today's, or one that is kept with a line that
+// the driver was old enough for.
+spec fn keeps_nothing_for_a_child(book: Rulebook, given: Example) -> Bool {
+  driver = given.trip.driver
+  not given.verdict.is_covered or any right: Right {
+    covers(book, right, Papers.of(given.trip))
+      and driver.license.get(right.line) is some(held)
+      and (right.older_rule is none or is_old_enough(book, driver, right.line, held.issued))
+  }
 }
 
 // Neither example has an issue date that was moved to before the driver was old enough.

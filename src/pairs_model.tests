@@ -1,15 +1,14 @@
 // A slow and obvious model of the teaching pairs, which walks each fact one step at a time. It
 // shares only types with the library: it has its own list of facts, and its own idea of how far
 // each can go.
-import time { Date }
 import ./entitlement { Requirement }
 import ./facts { Fact }
-import ./model { has_reached, is_covered, is_overloaded, model_verdict }
-import ./pairs { teaching_pairs }
+import ./model { is_covered, is_overloaded, may_be_issued, model_verdict }
+import ./pairs { Pair, teaching_pairs }
 import ./rights { Right }
 import ./rulebook { Rulebook }
 import ./trip { Kg, Trip }
-import ./worlds { circumstances, last_telling_day, last_telling_number, world }
+import ./worlds { circumstances, last_telling_day, last_telling_number, world, world_of_ages }
 
 const license_weights: List<Fact> = [:vehicle_max, :trailer_max, :vehicle_empty]
 
@@ -93,23 +92,6 @@ fn stepped(trip: Trip, fact: Fact, step: Int) -> Trip? {
   if next == trip { none } else { next }
 }
 
-fn leads_to(book: Rulebook, from: Str, to: Str, depth: Int) -> Bool {
-  from == to
-    or (depth > 0
-      and book.categories[from].implies.any(next => leads_to(book, next, to, depth - 1)))
-}
-
-fn may_be_issued(book: Rulebook, category: Str, born: Date, date: Date) -> Bool {
-  has_reached(book.categories[category].min_age, born, date)
-    or book.older_rules.any(
-      rule => rule.holders_of == category
-        and (rule.issued_from else date) <= date
-        and date < rule.issued_before
-        and (rule.min_age is some(age) and has_reached(age, born, date))
-        and rule.grants.any(grant => leads_to(book, grant.category, category, book.categories.size))
-    )
-}
-
 // Says whether a line was issued before the first day that it could have been.
 fn is_too_early(book: Rulebook, trip: Trip, line: Size) -> Bool {
   held = trip.driver.license[line]
@@ -145,32 +127,56 @@ fn model_pairs(book: Rulebook, trip: Trip) -> List<ModelPair> {
     .flat_map(fact => [-1, 1].filter_map(step => walk(book, trip, fact, step)))
 }
 
+// Returns a world's pairs, once they've been found to be the model's.
+fn checked_pairs(seed: Int, book: Rulebook, trip: Trip) -> List<Pair> {
+  pairs = teaching_pairs(book, trip)
+  var unmatched = model_pairs(book, trip), ranks = List<(Bool, Bool, Int)>()
+  for pair in pairs {
+    position = unmatched.find_where(
+      walked => (walked.fact, walked.within, walked.beyond)
+        == (pair.fact, pair.within.trip, pair.beyond.trip)
+    ) else panic("world {seed} has a pair in {pair.fact} that no walk finds")
+    expect pair.within.verdict == model_verdict(book, pair.within.trip)
+    expect pair.beyond.verdict == model_verdict(book, pair.beyond.trip)
+
+    is_weight = (license_weights + load_weights).has(pair.fact)
+    ranks.push((pair.within.verdict != :allowed, not is_weight, unmatched[position].distance))
+    unmatched.remove(position)
+  }
+
+  expect (seed, unmatched.map(walked => walked.fact)) == (seed, [])
+  expect (seed, ranks) == (seed, ranks.sorted())
+  pairs
+}
+
 test "the pairs are exactly those that a walk finds, in order, with the model's verdicts" {
   set_time_limit(120s)
   var seen = Set<Fact>()
   for seed in 0..600 {
     (book, trip) = world(seed)
-    var unmatched = model_pairs(book, trip), ranks = List<(Bool, Bool, Int)>()
-    for pair in teaching_pairs(book, trip) {
-      position = unmatched.find_where(
-        walked => (walked.fact, walked.within, walked.beyond)
-          == (pair.fact, pair.within.trip, pair.beyond.trip)
-      ) else panic("world {seed} has a pair in {pair.fact} that no walk finds")
-      expect pair.within.verdict == model_verdict(book, pair.within.trip)
-      expect pair.beyond.verdict == model_verdict(book, pair.beyond.trip)
-
-      is_weight = (license_weights + load_weights).has(pair.fact)
-      ranks.push((pair.within.verdict != :allowed, not is_weight, unmatched[position].distance))
-      unmatched.remove(position)
-      seen.add(pair.fact)
-    }
-
-    expect (seed, unmatched.map(walked => walked.fact)) == (seed, [])
-    expect (seed, ranks) == (seed, ranks.sorted())
+    for pair in checked_pairs(seed, book, trip) { seen.add(pair.fact) }
   }
 
   // That's every fact: eleven plain ones, three license lines and two circumstances.
   expect seen.size == 16
+}
+
+test "the pairs are those that a walk finds, where a driver is old enough only at times" {
+  set_time_limit(120s)
+  var at_a_lapse = 0
+  for seed in 0..400 {
+    (book, trip) = world_of_ages(seed)
+    for pair in checked_pairs(seed, book, trip) {
+      :issued(line) = pair.fact else continue
+      later = pair.beyond.trip.driver.license[line]
+      at_a_lapse += Int(
+        pair.within.trip.driver.license[line].issued < later.issued
+          and not may_be_issued(book, later.category, trip.driver.born, later.issued)
+      )
+    }
+  }
+
+  expect at_a_lapse > 20
 }
 
 // Says whether the rulebook puts this requirement on this right, with this code and these

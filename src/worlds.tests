@@ -118,3 +118,62 @@ fn any_trip(edit rng: Rng) -> Trip {
     circumstances: Set.of(circumstances.filter(_ => rng.below(2) == 0)),
   }
 }
+
+// In the worlds above, every period ends at about the same time. In these, ages at issue decide:
+// periods begin and end all through the driver's early years, and only D covers the vehicle, which
+// only an older rule gives.
+pub fn world_of_ages(seed: Int) -> (Rulebook, Trip) {
+  var rng = random.new(u64(seed))
+  var definitions = Definitions { categories: Map() }
+  for name in category_names {
+    definitions.categories[name] = Category {
+      min_age: u8(1 + rng.below(5)),
+      vehicle: [
+        Limit {
+          measure: :vehicle_max,
+          comparison: :at_most,
+          bound: :fixed(if name == "D" { 9 } else { 0 }),
+        },
+      ],
+      implies: few_of(edit rng, ["A", "B"]),
+    }
+  }
+
+  definitions.older_rules = List.filled_by(2 + rng.below(5), _ => any_rule_about_ages(edit rng))
+  book = Rulebook.new(definitions) catch _ { panic("every name is defined") }
+  license = List.filled_by(1 + rng.below(2), _ => LicenseLine {
+    category: pick(edit rng, held_names),
+    issued: any_date_from(edit rng, 2001),
+  })
+
+  trip = Trip {
+    date: any_date(edit rng, 2006),
+    driver: Driver { born: any_date(edit rng, 2000), license },
+    vehicle: Vehicle { max_kg: 5, empty_kg: 1, load_kg: 0, passenger_seats: 0 },
+  }
+
+  (book, trip)
+}
+
+const held_names: List<Text> = ["A", "A", "A", "B"]
+
+// A day around February 29, in a year up to 2005.
+fn any_date_from(edit rng: Rng, first_year: Int) -> Date {
+  year = first_year + rng.below(2006 - first_year)
+  any_date(edit rng, year)
+}
+
+fn any_rule_about_ages(edit rng: Rng) -> OlderRule {
+  first = any_date_from(edit rng, 2000)
+  end = any_date_from(edit rng, 2001)
+  OlderRule {
+    name: "old times",
+    holders_of: pick(edit rng, held_names),
+    issued_from: if first < end { first } else { none },
+    issued_before: end,
+    grants: List.filled_by(1 + rng.below(2), _ => Grant {
+      category: pick(edit rng, category_names),
+    }),
+    min_age: if rng.below(4) > 0 { u8(rng.below(4)) } else { none },
+  }
+}
