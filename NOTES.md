@@ -1,16 +1,7 @@
 # Notes
 
 ## Open questions
-- **Should a license that was issued to someone too young be refused?** For now it's taken as given,
-  since earlier ages may have been lower. So a mistyped year can gain an older rule without warning:
-  born in 1995, with B "issued" in 1996, is allowed a 7,500 kg lorry. A pair may move such a date
-  forward, to a day on which the driver was still too young. Refusing it would mean that the rules
-  must list every earlier minimum age.
-- **May a pair use an issue date after an older rule's lower age has ended, and before the driver
-  reaches today's?** For now it may, if the driver was old enough during that rule's period.
-  Otherwise a driver of 19 who just missed "C at 18" wouldn't get the pair at its last day.
-  The cost is that a pair can call "C issued at 19, in 1989" allowed, though "C at 18" ended in
-  1988. A stricter rule would ask that C could have been issued on the covered example's date.
+None.
 
 ## Rules that must always hold
 1. A weight limit is exact to the kilogram, and its boundary is included or excluded as the table
@@ -23,6 +14,8 @@
 6. The two examples of a teaching pair differ in one fact, and get two different verdicts.
 7. A pair never moves an issue date back to before the driver was first old enough for that
    category, by the age that the license test uses.
+8. An older rule gives me nothing through a category that I was too young for when it was issued,
+   in a verdict or in either example of a pair.
 
 ## Other rules
 - A weight is a whole number of kilograms up to 1,000,000,000. An empty weight is from 1 kg to the
@@ -34,6 +27,8 @@
 - An older rule protects only a category that is printed on the license, by that line's issue date,
   and one older rule never leads to another. So BE from 1990, with no line for B, doesn't keep the
   lorries that B from 1990 does.
+- A line that was issued to someone too young isn't bad input. Its rights under today's rules go by
+  the driver's age on the day of the trip.
 - The minimum age on a trip is that of the category used, unless the older rule that gives it sets
   its own. A driver of 19 who holds C (21) may drive what C1 (18) covers.
 - A line's codes restrict all that it implies or keeps, and a grant's codes all that it implies.
@@ -42,8 +37,10 @@
   birth. Licenses don't expire.
 - Names are compared exactly. A circumstance that no code needs is ignored.
 - An explanation names one covering right, preferring today's rules. A refusal lists each right in
-  force, and an older rule from another period only if it would have covered the trip. Rights
-  that would read the same are listed once.
+  force, and an older rule from another period only if it would have covered the trip. The age at
+  issue counts as part of the period there. Rights that would read the same are listed once.
+- An explanation gives the age at issue straight after an older rule's period, against the lowest
+  age that applied on that day. A pair uses the same words, without the figures.
 - Where a category has several trailer options, a limit from one is always given with the others
   that get around it.
 - For the license test, pairs vary the permitted maximums, the vehicle's empty weight, the seats,
@@ -53,5 +50,3 @@
   Each fact gives its nearest pair in each direction. Pairs with an allowed side come first, then
   weights before other facts, then the nearest.
 - A trip that no single fact decides gets no pair.
-- An older rule's `min_age` makes a driver old enough for a category on the license only if the rule
-  is for its holders and gives that category too, and only from a day in the rule's period.

@@ -54,6 +54,20 @@ A limit is written as `combined_max <= 3500` or `trailer_max <= vehicle_empty`, 
 `<=` and `>=` include the boundary, and `<` and `>` exclude it. It can name `vehicle_max`,
 `trailer_max`, `combined_max`, `vehicle_empty` and `passenger_seats`.
 
+### Recording an earlier, lower age
+
+An older rule protects a license line only if the driver was old enough for that line's category on
+the day it was issued. The birthday itself counts. If the age was once lower than today's `min_age`,
+add an older rule that is for the category's holders and grants that same category, or one that
+implies it:
+
+    {"name": "C at 18", "holders_of": "C", "issued_before": "1989-01-01", "min_age": 18,
+     "grants": [{"category": "C"}]}
+
+A C that was issued at 18 in that period is then protected by the other older rules for C as well.
+One that was issued at 19 in 1989 isn't. Where such periods overlap, the lowest age applies. Like
+any `min_age`, this one is also the age on a trip, for all that its own rule gives.
+
 ## Writing a trip
 
 See [examples/horsebox.json](examples/horsebox.json). `max_kg` is a permitted maximum, and what
@@ -103,9 +117,11 @@ They're about the values that the library gives, and stop short of the printed t
 - A driver's rights are exactly the categories on the license, those that older rules grant to
   their holders, and all that those imply, through a chain of any length. None is given twice.
 - A trip is covered exactly when one of those rights permits all of it: the vehicle, the trailer,
-  the driver's age, an older rule's period and every restriction code.
+  the driver's age and every restriction code, and for an older rule, its period and the driver's
+  age on the day of issue.
 - Adding older rules never stops a trip from being covered. Striking out a rule never changes the
-  verdict, unless the driver holds its category and it was issued in the rule's period.
+  verdict, unless the driver holds its category, and it was issued in the rule's period when the
+  driver was old enough for it.
 - A trip is called overloaded exactly when it breaks a plate or a towing limit. It's allowed exactly
   when it's covered and not overloaded, and so never with an empty license.
 - `Rulebook.new`, `decide` and `teaching_pairs` refuse their input exactly when it has a category or
@@ -116,8 +132,8 @@ They're about the values that the library gives, and stop short of the printed t
   right, the driver has it, and it covers just that example. The search gets this by judging both
   examples of each candidate on every call, and keeping only those that differ.
 - A pair never moves an issue date back past the first day on which the driver was old enough for
-  that category, by the age that the license test uses. The driver may still be too young on a later
-  day, if an older rule's lower age had ended by then (see NOTES.md).
+  that category, by the age that the license test uses. An example may still have a line that was
+  issued too young, but is never covered by what an older rule gives through that line.
 - The reasons why a right covers a trip are true rules: no other trip that it covers breaks one,
   except by a trailer option that is named with it, or by having no trailer. That pairs and
   explanations pass these reasons on unchanged is only tested.

@@ -1,7 +1,7 @@
 // The library's main question: may this driver make this trip?
-import ./entitlement { Papers, Terms, permits }
+import ./entitlement { Papers, Terms, permits, terms_of }
 import ./limits { Ratings }
-import ./rights { Right, is_given, knows_license, rights_of }
+import ./rights { Right, is_given, knows_license }
 import ./rulebook { Rulebook, is_defined_for }
 import ./towing { LoadCheck }
 import ./trip { Trailer, Trip, Vehicle }
@@ -54,7 +54,7 @@ fn entitlement_of(book: Rulebook, papers: Papers) -> Entitlement {
     }
   }
 
-  terms = rights_of(book, papers.driver).map(right => Terms.of(book, papers.driver, right))
+  terms = terms_of(book, papers.driver)
   Entitlement {
     covering: terms.filter(each => each.are_met(papers)),
     falling_short: terms.filter(each => not each.are_met(papers)),

@@ -1,9 +1,9 @@
 // The license test: whether a right covers a trip. It sees only the trip's papers, which have no
 // loads in them.
 import time { Date }
-import ./issue_ages { is_old_enough }
+import ./issue_ages { IssueAges, are_ages_for, is_old_enough }
 import ./limits { Limit, Ratings }
-import ./rights { Right }
+import ./rights { Right, is_given, knows_license, rights_of }
 import ./rulebook { Age, Rulebook, allows_trailer }
 import ./trip { Driver, Trip }
 
@@ -29,13 +29,12 @@ pub fn Papers.age(self) -> Int {
   @driver.age_on(@date)
 }
 
-// Each of these changes its answer at most once as any one fact of a trip grows. The search for
-// teaching pairs depends on that.
 pub type Condition =
   | limit(Limit)
   | min_age(Age)
   | issued_from(line: Size, first: Date)
   | issued_before(line: Size, end: Date)
+  | old_enough_at_issue(line: Size, ages: IssueAges)
   | circumstance(Text)
 
 pub fn Condition.is_met(self, papers: Papers) -> Bool {
@@ -44,8 +43,20 @@ pub fn Condition.is_met(self, papers: Papers) -> Bool {
     :min_age(years) => papers.age() >= years
     :issued_from(line, first) => papers.driver.license[line].issued >= first
     :issued_before(line, end) => papers.driver.license[line].issued < end
+    :old_enough_at_issue(line, ages) => {
+      issued = papers.driver.license[line].issued
+      ages.allow(papers.driver.age_on(issued), issued)
+    }
     :circumstance(name) => papers.circumstances.has(name)
   }
+}
+
+// The search for teaching pairs needs conditions that change their answer at most once as any one
+// fact of a trip grows. Wherever this condition changes its answer, one of those returned does.
+pub fn Condition.one_way_parts(self, driver: Driver) -> List<Condition> {
+  // A driver can be old enough by an earlier age, too young once it ends, and old enough again.
+  :old_enough_at_issue(line, ages) = self else return [self]
+  ages.turning_days(driver).map(day => Condition.issued_from(line, day))
 }
 
 pub data Requirement {
@@ -61,9 +72,34 @@ pub data Terms {
   trailers: List<List<Limit>>,  // A trailer has to meet all the limits in one of these lists.
 }
 
+// Returns the terms of each of a driver's rights. It fails when `rights_of` does.
+pub fn terms_of(book: Rulebook, driver: Driver) -> List<Terms> {
+  claim succeeds == knows_license(book, driver)
+  claim if succeeds {
+    every right: Right {
+      result.any(terms => terms.right == right) == is_given(book, driver, right)
+    }
+  }
+
+  claim if succeeds {
+    every terms in result {
+      every papers: Papers {
+        if terms.are_met(papers) returns is_met {
+          if papers.driver == driver { is_met == permits(book, terms.right, papers) }
+        }
+      }
+    }
+  }
+
+  rights = rights_of(book, driver)
+  ages = driver.license.map(held => IssueAges.of(book, held.category))
+  rights.map(right => Terms.of(book, driver, right, ages[right.line]))
+}
+
 // The right has to be one that `rights_of` gave for this rulebook and driver.
-pub fn Terms.of(book: Rulebook, driver: Driver, take right: Right) -> Terms {
+fn Terms.of(book: Rulebook, driver: Driver, take right: Right, ages: IssueAges) -> Terms {
   require right.line < driver.license.size
+  proved require are_ages_for(ages, book, driver.license[right.line].category)
 
   claim result.right == old right
   claim every papers: Papers {
@@ -73,26 +109,33 @@ pub fn Terms.of(book: Rulebook, driver: Driver, take right: Right) -> Terms {
   }
 
   category = book.categories[right.category]
-  requirements = time_requirements(book, right, category.min_age)
+  requirements = time_requirements(book, right, category.min_age, ages)
     + limit_requirements(category.vehicle, none)
     + code_requirements(book, right.codes(driver))
   Terms { right, requirements, trailers: category.trailers }
 }
 
-// The minimum age, and an older rule's period.
-fn time_requirements(book: Rulebook, right: Right, min_age: Age) -> List<Requirement> {
+// The minimum age, and for an older rule, its period and the age at issue.
+fn time_requirements(
+  book: Rulebook,
+  right: Right,
+  min_age: Age,
+  ages: IssueAges,
+) -> List<Requirement> {
   claim every papers: Papers {
-    if papers.driver.license.get(right.line) is some(line) {
-      all_met(result, papers) == is_in_time(book, right, line.issued, min_age, papers.age())
+    if papers.driver.license.get(right.line) is some(line)
+        and are_ages_for(ages, book, line.category) {
+      all_met(result, papers) == is_in_time(book, right, line.issued, min_age, papers)
     }
   }
 
   position = right.older_rule else return [Requirement { condition: :min_age(min_age) }]
   rule = book.older_rules[position]
   before = Requirement { condition: :issued_before(right.line, rule.issued_before) }
+  at_issue = Requirement { condition: :old_enough_at_issue(right.line, ages) }
   age = Requirement { condition: :min_age(rule.min_age else min_age) }
-  first = rule.issued_from else return [before, age]
-  [Requirement { condition: :issued_from(right.line, first) }, before, age]
+  first = rule.issued_from else return [before, at_issue, age]
+  [Requirement { condition: :issued_from(right.line, first) }, before, at_issue, age]
 }
 
 fn limit_requirements(limits: [Limit], code: Text?) -> List<Requirement> {
@@ -136,8 +179,7 @@ spec fn all_met(requirements: [Requirement], papers: Papers) -> Bool {
 pub spec fn permits(book: Rulebook, right: Right, papers: Papers) -> Bool {
   line = papers.driver.license.get(right.line) else return false
   category = book.categories.get(right.category) else return false
-  is_in_time(book, right, line.issued, category.min_age, papers.age())
-    and (right.older_rule is none or is_old_enough(book, papers.driver, right.line, line.issued))
+  is_in_time(book, right, line.issued, category.min_age, papers)
     and meets_all(category.vehicle, papers)
     and (papers.ratings.trailer_max_kg is none
       or any option in category.trailers { meets_all(option, papers) })
@@ -146,11 +188,19 @@ pub spec fn permits(book: Rulebook, right: Right, papers: Papers) -> Bool {
     and (every name in right.granted_codes { obeys_code(book, name, papers) })
 }
 
-spec fn is_in_time(book: Rulebook, right: Right, issued: Date, min_age: Age, age: Int) -> Bool {
-  position = right.older_rule else return age >= min_age
+spec fn is_in_time(
+  book: Rulebook,
+  right: Right,
+  issued: Date,
+  min_age: Age,
+  papers: Papers,
+) -> Bool {
+  position = right.older_rule else return papers.age() >= min_age
   rule = book.older_rules.get(position) else return false
   if rule.issued_from is some(first) and issued < first { return false }
-  issued < rule.issued_before and age >= (rule.min_age else min_age)
+  issued < rule.issued_before
+    and is_old_enough(book, papers.driver, right.line, issued)
+    and papers.age() >= (rule.min_age else min_age)
 }
 
 spec fn meets_all(limits: [Limit], papers: Papers) -> Bool {

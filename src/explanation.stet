@@ -52,8 +52,13 @@ fn license_lines(book: Rulebook, papers: Papers, entitlement: Entitlement) -> Li
   Set.of(paragraphs).keys().flat_map(lines => lines)
 }
 
+// The age at issue counts as part of an older rule's period.
 fn period_misses(terms: Terms, papers: Papers) -> Int {
-  terms.unmet(papers).count(unmet => unmet.condition is :issued_from(_, _) | :issued_before(_, _))
+  terms.unmet(papers).count(
+    unmet => unmet.condition is :issued_from(_, _)
+      | :issued_before(_, _)
+      | :old_enough_at_issue(_, _)
+  )
 }
 
 fn only_misses_period(terms: Terms, papers: Papers) -> Bool {
@@ -93,6 +98,10 @@ fn found(condition: Condition, papers: Papers) -> Text {
     :limit(limit) => measured(limit, papers.ratings)
     :min_age(_) => "{papers.age()}"
     :issued_from(line, _) | :issued_before(line, _) => "{papers.driver.license[line].issued}"
+    :old_enough_at_issue(line, ages) => {
+      issued = papers.driver.license[line].issued
+      "{papers.driver.age_on(issued)} against {ages.lowest_on(issued)}"
+    }
     :circumstance(name) => if papers.circumstances.has(name) { "it has" } else { "it hasn't" }
   }
 }

@@ -83,6 +83,7 @@ test "a kept right shows both ends of its period, its own age, and its code's ne
       C (kept with B under the rule for young drivers) covers it:
         ok  B must have been issued on or after 2020-06-01: 2020-06-01
         ok  B must have been issued before 2020-06-02: 2020-06-01
+        ok  the driver must have been old enough for B when it was issued: 50 against 17
         ok  the driver must be at least 16: 56
         ok  the vehicle's permitted maximum must be over 3,500 kg: 8,000 kg
         ok  the number of passenger seats must be at most 8: 2

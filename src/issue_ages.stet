@@ -6,8 +6,8 @@ import ./trip { Driver }
 // The minimum age that an older rule sets for a category, and that rule's period.
 pub data EarlierAge { years: Age, issued_from: Date?, issued_before: Date }
 
-// All the minimum ages that one category has had.
-pub data IssueAges { todays: Age, earlier: List<EarlierAge> }
+// All the minimum ages that one category has had. Each right that is kept with it shares the list.
+pub data IssueAges { todays: Age, earlier: Frozen<List<EarlierAge>> }
 
 // The category has to be one that the rules define.
 pub fn IssueAges.of(book: Rulebook, category: Str) -> IssueAges {
@@ -33,7 +33,32 @@ pub fn IssueAges.of(book: Rulebook, category: Str) -> IssueAges {
     }
   }
 
-  IssueAges { todays: book.categories[category].min_age, earlier }
+  IssueAges { todays: book.categories[category].min_age, earlier: Frozen.of(earlier) }
+}
+
+pub fn IssueAges.allow(self, age: Int, date: Date) -> Bool {
+  age >= @todays or @earlier.any(each => each.applies_on(date) and age >= each.years)
+}
+
+pub fn IssueAges.lowest_on(self, date: Date) -> Age {
+  claim every age: Int { (age >= result) == @allow(age, date) }
+
+  var lowest = @todays
+  for each in @earlier {
+    if each.applies_on(date) { lowest = min(lowest, each.years) }
+  }
+
+  lowest
+}
+
+// Returns each day on which a driver may be old enough and not the day before, or the reverse.
+pub fn IssueAges.turning_days(self, driver: Driver) -> List<Date> {
+  var days: List<Date?> = [driver.birthday(@todays)]
+  for each in @earlier {
+    days.append([driver.birthday(each.years), each.issued_from, each.issued_before])
+  }
+
+  days.filter_map(day => day)
 }
 
 pub fn EarlierAge.applies_on(self, date: Date) -> Bool {
@@ -66,9 +91,7 @@ spec fn has_age_under(book: Rulebook, rule: OlderRule, name: Str, age: Int, date
 pub spec fn are_ages_for(ages: IssueAges, book: Rulebook, category: Str) -> Bool {
   every date: Date {
     every age: Int {
-      may_be_issued(book, category, age, date)
-        == (age >= ages.todays
-          or ages.earlier.any(each => each.applies_on(date) and age >= each.years))
+      ages.allow(age, date) == may_be_issued(book, category, age, date)
     }
   }
 }

@@ -91,7 +91,7 @@ const last_days: List<Text> = [
   "2002-03-01",
 ]
 
-test "a pair reaches back to an older rule exactly when the driver was old enough by then" {
+test "a pair reaches back to the last day of an older rule on which the driver was old enough" {
   born = day(each("2000-02-28", "2000-02-29"))
   (issued_from, issued_before) = each<(Date?, Date)>(
     (none, day("2001-03-01")),
@@ -108,9 +108,8 @@ test "a pair reaches back to an older rule exactly when the driver was old enoug
   }
 
   ages_only = rulebook_with([lower_age])
-  first_day = born.through(day("2002-12-31"))
-      .first_where(date => could_drive_at_once(ages_only, born, date))
-    else panic("everyone is old enough at 2")
+  good_days =
+    born.through(day("2002-03-01")).filter(date => could_drive_at_once(ages_only, born, date))
 
   for last_day in last_days.map(text => day(text)) {
     towing = OlderRule {
@@ -123,6 +122,6 @@ test "a pair reaches back to an older rule exactly when the driver was old enoug
     trip = car_trip(born, day("2005-01-01"), day("2006-01-01"), trailer(750))
     reached = teaching_pairs(rulebook_with([lower_age, towing]), trip)
       .map(pair => pair.within.trip.driver.license[0].issued)
-    expect reached == [last_day].filter(date => date >= first_day)
+    expect reached == good_days.filter(date => date <= last_day).last_items(1)
   }
 }

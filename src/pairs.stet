@@ -7,7 +7,7 @@ import ./issue_dates { may_move_issue_to }
 import ./rights { Right, knows_license }
 import ./rulebook { Rulebook }
 import ./towing { LoadRule }
-import ./trip { Trip }
+import ./trip { Driver, Trip }
 
 pub data Example { trip: Trip, verdict: Verdict }
 
@@ -35,7 +35,7 @@ pub fn teaching_pairs(book: Rulebook, trip: Trip) -> List<Pair> {
   }
 
   decision = decide(book, trip)
-  conditions = conditions_of(decision)
+  conditions = conditions_of(decision, trip.driver)
 
   var pairs = List<Pair>()
   for fact in facts_of(book, trip) {
@@ -127,8 +127,9 @@ fn passes(verdict: Verdict, fact: Fact) -> Bool {
   if fact.is_about_loads() { not verdict.is_overloaded } else { verdict.is_covered }
 }
 
-// Every condition of every right. No fact changes which rights a driver has, only which are met.
-fn conditions_of(decision: Decision) -> Set<Condition> {
+// The one-way parts of every condition of every right. No fact changes which rights a driver has,
+// only which are met.
+fn conditions_of(decision: Decision, driver: Driver) -> Set<Condition> {
   var conditions = Set<Condition>()
   for terms in decision.entitlement.covering + decision.entitlement.falling_short {
     for requirement in terms.requirements { conditions.add(requirement.condition) }
@@ -137,7 +138,7 @@ fn conditions_of(decision: Decision) -> Set<Condition> {
     }
   }
 
-  conditions
+  Set.of(conditions.keys().flat_map(condition => condition.one_way_parts(driver)))
 }
 
 // A test can change its outcome many times as a fact grows, but only where one of its conditions

@@ -152,7 +152,7 @@ fn checked_pairs(seed: Int, book: Rulebook, trip: Trip) -> List<Pair> {
 test "the pairs are exactly those that a walk finds, in order, with the model's verdicts" {
   set_time_limit(120s)
   var seen = Set<Fact>()
-  for seed in 0..600 {
+  for seed in 0..1000 {
     (book, trip) = world(seed)
     for pair in checked_pairs(seed, book, trip) { seen.add(pair.fact) }
   }
@@ -203,6 +203,9 @@ fn is_set_for(book: Rulebook, trip: Trip, right: Right, asked: Requirement) -> B
     :min_age(years) => years == (rule?.min_age else category.min_age)
     :issued_from(line, first) => line == right.line and rule?.issued_from == first
     :issued_before(line, end) => line == right.line and rule?.issued_before == end
+    :old_enough_at_issue(line, ages) => line == right.line
+      and rule is not none
+      and ages.todays == book.categories[trip.driver.license[line].category].min_age
     :circumstance(_) => false
   }
 }

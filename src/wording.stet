@@ -41,6 +41,8 @@ pub fn requirement(book: Rulebook, driver: Driver, given: Requirement) -> Text {
       "{driver.license[line].category} must have been issued on or after {first}"
     :issued_before(line, end) =>
       "{driver.license[line].category} must have been issued before {end}"
+    :old_enough_at_issue(line, _) =>
+      "the driver must have been old enough for {driver.license[line].category} when it was issued"
     :circumstance(name) => "the trip must have \"{name}\""
   }
 

@@ -29,3 +29,36 @@ grep -qx 'Verdict: allowed' out
 "$PROGRAM" pairs rules.json trip.json > out
 grep -qF '999,999,999 kg  allowed' out
 grep -qF '1,000,000,000 kg  not covered by the license' out
+
+# The same, with 1,000 earlier ages for one category: 18 in each even year, and 20 in each odd one.
+{
+  printf '{"categories": {"C": {"min_age": 21, "vehicle": ["vehicle_max <= 1000"]},'
+  printf '"C-old": {"min_age": 21, "vehicle": []}}, "older_rules": ['
+  year=1000
+  while [ $year -lt 2000 ]; do
+    printf '{"name": "%s", "holders_of": "C", "issued_from": "%s-01-01",' $year $year
+    printf '"issued_before": "%s-01-01", "min_age": %s, "grants": [{"category": "C"}]},' \
+      $((year + 1)) $((18 + year % 2 * 2))
+    year=$((year + 1))
+  done
+  printf '{"name": "lorries", "holders_of": "C", "issued_before": "2000-01-01",'
+  printf '"grants": [{"category": "C-old"}]}]}'
+} > rules.json
+
+cat > trip.json <<END
+{
+  "date": "2027-01-08",
+  "driver": {"born": "1500-06-01", "license": [{"category": "C", "issued": "1519-07-01"}]},
+  "vehicle": {"max_kg": 2000, "empty_kg": 1, "load_kg": 0, "passenger_seats": 2}
+}
+END
+
+code=0
+"$PROGRAM" check rules.json trip.json > out || code=$?
+[ $code = 1 ]
+grep -qx 'Verdict: not covered by the license' out
+grep -qF 'old enough for C when it was issued: 19 against 20' out
+
+"$PROGRAM" pairs rules.json trip.json > out
+grep -qF '1518-12-31  allowed' out
+grep -qF '1520-01-01  allowed' out
