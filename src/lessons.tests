@@ -1,6 +1,6 @@
 import ./decision { decide }
 import ./facts { facts_of }
-import ./samples { classroom, line, trailer, trip_of, van }
+import ./samples { car_rules, classroom, line, trailer, trip_by, trip_of, van }
 import ./trip { Trailer, Vehicle }
 
 fn taught(trip: Trip) -> Text { lesson(classroom(), trip).join("\n") }
@@ -34,8 +34,45 @@ test "a choice is shown as yes and no" {
     """)
 }
 
-test "a trip with no pair says so" {
-  expect taught(trip_of([], van(3500))).starts_with("There is no teaching pair")
+test "a trip with no pair says so" { expect taught(trip_of([], van(3500))) == no_license_pair }
+
+const no_license_pair = "There is no teaching pair for the license test: no one change to a permitted maximum, the vehicle's empty weight, the seats, the day of the trip, an issue date or a circumstance passes it."
+const no_load_pair = "There is no teaching pair for the load test: no one change to a load, a towing limit or the brakes passes it."
+
+fn towing_on_b(vehicle: Vehicle, towed: Trailer) -> Trip {
+  Trip { ..trip_by("1985-03-01", line("B", "2005-01-01"), 3500), vehicle, trailer: towed }
+}
+
+test "a trip with no pair is told only about the facts that its failed test varies" {
+  vehicle = Vehicle {
+    max_kg: 2400,
+    empty_kg: 2300,
+    load_kg: 150,
+    passenger_seats: 2,
+    tows_unbraked_kg: 750,
+    train_max_kg: 2600,
+  }
+
+  towed = Trailer { max_kg: 750, empty_kg: 400, load_kg: 0, has_brakes: false }
+
+  // The empty weight does decide this trip, but it's varied only for the license test.
+  lighter = Vehicle { ..vehicle, empty_kg: 2050 }
+  expect decide(car_rules(), towing_on_b(lighter, towed)).verdict == :allowed
+  expect lesson(car_rules(), towing_on_b(vehicle, towed)) == [no_load_pair]
+}
+
+test "a trip with no pair that fails both tests gets a line for each, the license's first" {
+  vehicle = Vehicle {
+    max_kg: 3500,
+    empty_kg: 3400,
+    load_kg: 150,
+    passenger_seats: 2,
+    tows_braked_kg: 2000,
+    train_max_kg: 4000,
+  }
+
+  towed = Trailer { max_kg: 1500, empty_kg: 1200, load_kg: 0, has_brakes: true }
+  expect lesson(car_rules(), towing_on_b(vehicle, towed)) == [no_license_pair, no_load_pair]
 }
 
 test "each fact is shown with its own name and its own value" {
