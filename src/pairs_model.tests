@@ -3,6 +3,7 @@
 // each can go.
 import ./entitlement { Requirement }
 import ./facts { Fact }
+import ./lessons { lesson }
 import ./model { is_covered, is_overloaded, may_be_issued, model_verdict }
 import ./pairs { Pair, teaching_pairs }
 import ./rights { Right }
@@ -177,6 +178,58 @@ test "the pairs are those that a walk finds, where a driver is old enough only a
   }
 
   expect at_a_lapse > 20
+}
+
+// The words by which a student would take a fact to be named.
+table words_for(fact: Fact) -> Str {
+  :vehicle_max or :trailer_max                 => "a permitted maximum"
+  :vehicle_empty                               => "the vehicle's empty weight"
+  :passenger_seats                             => "the seats"
+  :date                                        => "the day of the trip"
+  :issued(_)                                   => "an issue date"
+  :circumstance(_)                             => "a circumstance"
+  :vehicle_load or :trailer_load               => "a load"
+  :tows_braked or :tows_unbraked or :train_max => "a towing limit"
+  :trailer_brakes                              => "the brakes"
+}
+
+fn passes_named(name: Str, book: Rulebook, trip: Trip) -> Bool {
+  if name == "license" { is_covered(book, trip) } else { not is_overloaded(trip) }
+}
+
+// Tries every valid value of a fact, including the issue dates that no pair may use.
+fn can_be_passed(name: Str, book: Rulebook, trip: Trip, fact: Fact) -> Bool {
+  for step in [-1, 1] {
+    var changed = stepped(trip, fact, step)
+    while changed is some(next) {
+      if passes_named(name, book, next) { return true }
+      changed = stepped(next, fact, step)
+    }
+  }
+
+  false
+}
+
+test "each failed test with no pair has a line, and no change to a fact that it names passes it" {
+  set_time_limit(120s)
+  var seen = Map<Text, Int>()
+  for seed in 0..1000 {
+    for (book, trip) in [world(seed), world_of_ages(seed)] {
+      if not teaching_pairs(book, trip).is_empty() { continue }
+      failed = ["license", "load"].filter(name => not passes_named(name, book, trip))
+      lines = lesson(book, trip)
+      expect (seed, lines.size) == (seed, failed.size) and not lines.is_empty()
+
+      for position, name in failed {
+        expect lines[position].starts_with("There is no teaching pair for the {name} test: ")
+        named = every_fact(trip).filter(fact => lines[position].contains(words_for(fact)))
+        expect (seed, named.filter(fact => can_be_passed(name, book, trip, fact))) == (seed, [])
+        seen.increment(name)
+      }
+    }
+  }
+
+  expect seen["license"] > 100 and seen["load"] > 20
 }
 
 // Says whether the rulebook puts this requirement on this right, with this code and these
