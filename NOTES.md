@@ -1,7 +1,10 @@
 # Notes
 
 ## Open questions
-None.
+- **Is leaving out the train limit "one change to a towing limit"?** For now it isn't: a change gives
+  a fact another value. That matters to rule 9 only if a vehicle and its trailer together weigh over
+  1,000,000,000 kg, which no valid train limit allows. There is no pair to show for such a trip, so
+  the alternative is a line in other words for it.
 
 ## Rules that must always hold
 1. A weight limit is exact to the kilogram, and its boundary is included or excluded as the table
@@ -16,6 +19,8 @@ None.
    category, by the age that the license test uses.
 8. An older rule gives me nothing through a category that I was too young for when it was issued,
    in a verdict or in either example of a pair.
+9. If I'm told that no one change to the facts named passes a test, no valid trip with just one of
+   them changed passes it.
 
 ## Other rules
 - A weight is a whole number of kilograms up to 1,000,000,000. An empty weight is from 1 kg to the
@@ -45,8 +50,9 @@ None.
   that get around it.
 - For the license test, pairs vary the permitted maximums, the vehicle's empty weight, the seats,
   the trip's day, an issue date or a circumstance. For the load test, they vary a load, a towing
-  limit or the brakes. They never add or remove a trailer, a category or a code.
+  limit or the brakes. They never add or remove a trailer, a train limit, a category or a code.
 - An allowed trip gets pairs for both tests, and any other trip only for the tests that it fails.
   Each fact gives its nearest pair in each direction. Pairs with an allowed side come first, then
   weights before other facts, then the nearest.
-- A trip that no single fact decides gets no pair.
+- A trip that no single fact decides gets no pair. When there is no pair at all, `pairs` prints a
+  line for each failed test, the license test's first, which names the facts that it varies.

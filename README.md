@@ -143,6 +143,8 @@ They're about the values that the library gives, and stop short of the printed t
 - That no pair is missing, that each is the nearest for its fact, and their order. A search that
   found no pairs would meet the claims above. They're compared on random rulebooks with a plain
   model, which has its own list of facts and its own ranges for them.
+- That when `pairs` says no one change to the facts it names passes a test, none does. The model
+  tries each of those facts a step at a time, on random rulebooks.
 - That the limit in a pair is one of those that its right sets, and is given with the right code
   and exceptions.
 - That valid input never makes the library crash or run forever.

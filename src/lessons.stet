@@ -1,5 +1,6 @@
 // Words teaching pairs for a class.
 import time { Date }
+import ./decision { Verdict, decide }
 import ./facts { Fact }
 import ./limits { Measure }
 import ./pairs { Example, Pair, teaching_pairs }
@@ -10,9 +11,7 @@ import ./wording
 // Returns a trip's teaching pairs as lines of text. It fails when `decide` does.
 pub fn lesson(book: Rulebook, trip: Trip) -> List<Text> {
   found = teaching_pairs(book, trip)
-  if found.is_empty() {
-    return ["There is no teaching pair: none of the facts that are varied decides this trip alone."]
-  }
+  if found.is_empty() { return no_pair_lines(decide(book, trip).verdict) }
 
   var lines = List<Text>()
   for position, pair in found {
@@ -23,6 +22,28 @@ pub fn lesson(book: Rulebook, trip: Trip) -> List<Text> {
     lines.push(example_line(pair.fact, pair.within))
     lines.push(example_line(pair.fact, pair.beyond))
     lines.push("   {limit_sentence(book, pair)}")
+  }
+
+  lines
+}
+
+// Each line names just the facts that are varied for its test. An allowed trip never gets here,
+// since some load always overloads it.
+fn no_pair_lines(verdict: Verdict) -> List<Text> {
+  var lines = List<Text>()
+  if not verdict.is_covered {
+    lines.push(
+      "There is no teaching pair for the license test: no one change to a permitted maximum, "
+        + "the vehicle's empty weight, the seats, the day of the trip, an issue date or a "
+        + "circumstance passes it."
+    )
+  }
+
+  if verdict.is_overloaded {
+    lines.push(
+      "There is no teaching pair for the load test: no one change to a load, a towing limit or "
+        + "the brakes passes it."
+    )
   }
 
   lines

@@ -1,4 +1,3 @@
-import ./decision { decide }
 import ./facts { facts_of }
 import ./samples { car_rules, classroom, line, trailer, trip_by, trip_of, van }
 import ./trip { Trailer, Vehicle }
