@@ -29,6 +29,7 @@ pub fn Papers.age(self) -> Int {
   @driver.age_on(@date)
 }
 
+// A case that can change its answer more than once as a fact grows has to be in `one_way_parts`.
 pub type Condition =
   | limit(Limit)
   | min_age(Age)

@@ -265,16 +265,17 @@ fn is_set_for(book: Rulebook, trip: Trip, right: Right, asked: Requirement) -> B
 
 test "a pair's limit is one that the rulebook sets for its right, by the code that it names" {
   set_time_limit(120s)
-  var with_code = 0, with_exception = 0
-  for seed in 0..3000 {
-    (book, trip) = world(seed)
+  var with_code = 0, with_exception = 0, by_age_at_issue = 0
+  for seed in 0..3500 {
+    (book, trip) = if seed < 3000 { world(seed) } else { world_of_ages(seed) }
     for pair in teaching_pairs(book, trip) {
       :license(right, asked) = pair.limit else continue
       expect (seed, is_set_for(book, trip, right, asked)) == (seed, true)
       with_code += Int(asked.code is not none)
       with_exception += Int(not asked.unless.is_empty())
+      by_age_at_issue += Int(asked.condition is :old_enough_at_issue(_, _))
     }
   }
 
-  expect with_code > 100 and with_exception > 20
+  expect with_code > 100 and with_exception > 20 and by_age_at_issue > 20
 }
