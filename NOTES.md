@@ -1,10 +1,7 @@
 # Notes
 
 ## Open questions
-- **Is leaving out the train limit "one change to a towing limit"?** For now it isn't: a change gives
-  a fact another value. That matters to rule 9 only if a vehicle and its trailer together weigh over
-  1,000,000,000 kg, which no valid train limit allows. There is no pair to show for such a trip, so
-  the alternative is a line in other words for it.
+None.
 
 ## Rules that must always hold
 1. A weight limit is exact to the kilogram, and its boundary is included or excluded as the table
@@ -21,6 +18,11 @@
    in a verdict or in either example of a pair.
 9. If I'm told that no one change to the facts named passes a test, no valid trip with just one of
    them changed passes it.
+10. If I follow any listed way, and carry any loads advised, `check` says allowed, unless I was told
+    that no load passes.
+11. No less would do: every way is listed or has an easier one listed, and no loading that passes
+    leaves less behind.
+12. My loads never change the license advice, and my license never changes the load advice.
 
 ## Other rules
 - A weight is a whole number of kilograms up to 1,000,000,000. An empty weight is from 1 kg to the
@@ -56,3 +58,23 @@
   weights before other facts, then the nearest.
 - A trip that no single fact decides gets no pair. When there is no pair at all, `pairs` prints a
   line for each failed test, the license test's first, which names the facts that it varies.
+- A change gives a fact another value, so leaving out the train limit isn't a change to a towing
+  limit.
+- `advise` prints the verdict, and then a section for each failed test, the license test's first.
+- A way keeps the vehicle and the trailer. It may move the trip to a later day, get one category and
+  add circumstances, and its steps are given in that order, the circumstances by character code.
+- The category that a way gets is one more license line, with no codes of its own. It's issued on
+  the way's day, when the driver must be old enough for it, earlier ages included. It brings all
+  that `check` would give such a line, under the driver's codes. It may be one that is already held.
+- A closed category is never the one to get. It may still be held, implied or kept.
+- A way is no harder than another if its day is no later, it adds no circumstance that the other
+  doesn't, and it gets no category, the same one, or one that the other's implies through any chain.
+  It's easier if the reverse isn't also so. Two categories that imply each other are as hard.
+- The ways that have none easier are listed once each: by day, then those without a category first,
+  then by their text's character codes.
+- After the ways comes the greatest lower permitted maximum for the trailer, down to 1 kg, that
+  passes the license test with nothing else changed, even if it's below this trailer's empty weight.
+  Failing that, the advice is to leave the trailer behind, if the vehicle alone passes. Neither is a
+  way, and neither says anything about the load test.
+- Load advice is for the trip's own vehicle and trailer. Load may move between them or stay behind.
+  It leaves as little behind as possible, and then keeps the vehicle's load nearest to what it was.
