@@ -43,6 +43,7 @@ also exit with 2 if the answer can't be written.
 | | `vehicle` | limits that must all be met |
 | | `trailers`? | lists of limits, and a trailer must meet all of one list. `[[]]` covers any trailer, and `[]` none |
 | | `implies`? | other categories that come with it |
+| | `closed`? | `true` if nobody can get it now. It may still be held, implied or kept |
 | `codes`? | `meaning` | words for the explanation |
 | | `limits`?, `needs`? | more limits, and circumstances that the trip must have |
 | `older_rules`? | `name`, `holders_of` | the category whose holders it protects |

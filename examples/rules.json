@@ -20,7 +20,8 @@
     "BE-old": {
       "min_age": 17,
       "vehicle": ["vehicle_max <= 3500", "passenger_seats <= 8"],
-      "trailers": [[]]
+      "trailers": [[]],
+      "closed": true
     },
     "C1": {
       "min_age": 18,

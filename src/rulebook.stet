@@ -12,6 +12,7 @@ pub data Category {
   vehicle: List<Limit>,              // All of these have to be met, with a trailer or without.
   trailers: List<List<Limit>> = [],  // A trailer has to meet all the limits in one of these lists.
   implies: List<Text> = [],
+  closed: Bool = false,  // Nobody can get it now, though it may be held, implied or kept.
 }
 
 pub data Code {

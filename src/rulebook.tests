@@ -1,4 +1,6 @@
-import ./samples { classroom, classroom_rules, trailer, van }
+import ./explanation { explain }
+import ./lessons { lesson }
+import ./samples { classroom, classroom_rules, line, trailer, trip_of, van }
 import ./trip { Trailer, Vehicle }
 
 fn categories(vehicle: Vehicle, towed: Trailer? = none) -> Text {
@@ -68,4 +70,18 @@ test "an older rule's period can't be empty" {
   end = `"issued_before": "1997-01-01"`
   expect refusal(end, `"issued_from": "1996-12-31", ` + end) == "accepted"
   expect refusal(end, `"issued_from": "1997-01-01", ` + end).contains("must be earlier")
+}
+
+test "a category is open unless the rules close it" {
+  book = classroom()
+  expect book.categories.keys().filter(name => book.categories[name].closed) == ["BE-old"]
+  expect refusal(`"closed": true`, `"closed": "yes"`).starts_with("categories.BE-old.closed")
+}
+
+test "closing a category changes no explanation and no pair" {
+  reopened = Rulebook.parse(classroom_rules.replace(`"closed": true`, `"closed": false`))
+  held = each(line("BE-old"), line("B", "1990-01-01"), line("B"))
+  trip = trip_of([held], van(3500), trailer(4000))
+  expect explain(classroom(), trip) == explain(reopened, trip)
+  expect lesson(classroom(), trip) == lesson(reopened, trip)
 }
