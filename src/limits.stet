@@ -70,6 +70,23 @@ pub fn Limit.is_met(self, ratings: Ratings) -> Bool {
   }
 }
 
+// Returns the greatest permitted maximum that this limit lets a trailer have, which may be below 0.
+// It's none if a heavier trailer never breaks the limit.
+pub fn Limit.trailer_ceiling(self, ratings: Ratings) -> Int? {
+  alone = Ratings { ..ratings, trailer_max_kg: none }
+  slack = @bound_amount(alone) - alone.amount(@measure)
+  bound_counts_trailer = @bound is :measured(other) and other.counts_trailer()
+  match (@measure.counts_trailer(), @comparison, bound_counts_trailer) {
+    (true, :at_most, false) => slack
+    (true, :under, false) => slack - 1
+    (false, :at_least, true) => -slack
+    (false, :over, true) => -slack - 1
+    else => none
+  }
+}
+
+fn Measure.counts_trailer(self) -> Bool { self is :trailer_max | :combined_max }
+
 // A limit changes its answer exactly at its boundary, which only "<=" and ">=" include.
 pub proof fn boundaries_are_exact(limit: Limit, vehicle: Vehicle, trailer: Trailer?) {
   spec is_met = limit.is_met(Ratings.of(vehicle, trailer))
