@@ -1,4 +1,4 @@
-// How far back a teaching pair may move the day that a category was issued.
+// How early a category can be issued, which limits both teaching pairs and advice.
 import time { Date }
 import ./issue_ages { EarlierAge, IssueAges, is_old_enough }
 import ./rulebook { Rulebook }
@@ -21,33 +21,43 @@ pub fn earliest_issue(book: Rulebook, driver: Driver, line: Size) -> Date {
   }
 
   held = driver.license[line]
-  ages = IssueAges.of(book, held.category)
-  var earliest = min(held.issued, driver.birthday(ages.todays) else held.issued)
-  spec by_todays_age = earliest
-  for done, age in ages.earlier {
-    invariant earliest <= by_todays_age
-    invariant earliest == held.issued or is_old_enough(book, driver, line, earliest)
-    invariant every date: Date {
-      every each in ages.earlier[..done] {
-        if has_reached(driver, each, date) { earliest <= date }
-      }
-    }
+  first = first_issue_day(IssueAges.of(book, held.category), driver, driver.born)
+  min(held.issued, first else held.issued)
+}
 
-    if first_day_under(age, driver) is some(first) { earliest = min(earliest, first) }
+// Returns the first day from `start` on which the driver is old enough for a category, or none if
+// that's after the year 9999.
+pub fn first_issue_day(ages: IssueAges, driver: Driver, start: Date) -> Date? {
+  claim if result is some(first) { start <= first and is_issue_day(ages, driver, first) }
+  claim every date: Date {
+    if start <= date and is_issue_day(ages, driver, date) {
+      result is some(first) and first <= date
+    }
+  }
+
+  var earliest = driver.birthday(ages.todays).map(birthday => max(birthday, start))
+  for age in ages.earlier {
+    first = first_day_under(age, driver, start) else continue
+    earliest = min(first, earliest else first)
   }
 
   earliest
 }
 
-// Returns the first day of an earlier age's period on which the driver had reached it.
-fn first_day_under(age: EarlierAge, driver: Driver) -> Date? {
-  claim if result is some(first) { has_reached(driver, age, first) }
+spec fn is_issue_day(ages: IssueAges, driver: Driver, date: Date) -> Bool {
+  driver.born <= date and ages.allow(driver.age_on(date), date)
+}
+
+// Returns the first day from `start`, in an earlier age's period, on which the driver has reached
+// it.
+fn first_day_under(age: EarlierAge, driver: Driver, start: Date) -> Date? {
+  claim if result is some(first) { start <= first and has_reached(driver, age, first) }
   claim every date: Date {
-    if has_reached(driver, age, date) { result is some(first) and first <= date }
+    if start <= date and has_reached(driver, age, date) { result is some(first) and first <= date }
   }
 
   birthday = try driver.birthday(age.years)
-  first = max(birthday, age.issued_from else birthday)
+  first = max(max(birthday, start), age.issued_from else start)
   if first < age.issued_before { first } else { none }
 }
 

@@ -1,7 +1,7 @@
 import ./decision { decide }
 import ./pairs { teaching_pairs }
 import ./rulebook { Category, Definitions, Grant, OlderRule }
-import ./samples { classroom, day, line, trailer, van }
+import ./samples { classroom, day, line, lorry_rules, trailer, van }
 import ./trip { LicenseLine, Trailer, Trip }
 
 // The earliest issue of C, whose minimum age is 21, with one more older rule in the classroom's.
@@ -124,4 +124,16 @@ test "a pair reaches back to the last day of an older rule on which the driver w
       .map(pair => pair.within.trip.driver.license[0].issued)
     expect reached == good_days.filter(date => date <= last_day).last_items(1)
   }
+}
+
+test "a driver who has missed an earlier age's period has to wait for today's age" {
+  ages = IssueAges.of(lorry_rules(), "C")
+  driver = Driver { born: day("1970-03-15"), license: [] }
+  expect first_issue_day(ages, driver, day("1980-01-01")) == day("1988-03-15")
+  expect first_issue_day(ages, driver, day("1988-12-31")) == day("1988-12-31")
+  expect first_issue_day(ages, driver, day("1989-01-01")) == day("1991-03-15")
+  expect first_issue_day(ages, driver, day("2027-01-08")) == day("2027-01-08")
+
+  too_late = Driver { born: day("9979-01-01"), license: [] }
+  expect first_issue_day(ages, too_late, too_late.born) is none
 }
