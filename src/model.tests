@@ -45,7 +45,7 @@ fn has_reached(age: u8, born: Date, date: Date) -> Bool {
   (date.year, date.month, date.day) >= (born.year + Int(age), born.month, born.day)
 }
 
-fn leads_to(book: Rulebook, from: Str, to: Str, depth: Int) -> Bool {
+pub fn leads_to(book: Rulebook, from: Str, to: Str, depth: Int) -> Bool {
   from == to
     or (depth > 0
       and book.categories[from].implies.any(next => leads_to(book, next, to, depth - 1)))

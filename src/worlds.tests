@@ -177,3 +177,31 @@ fn any_rule_about_ages(edit rng: Rng) -> OlderRule {
     min_age: if rng.below(4) > 0 { u8(rng.below(4)) } else { none },
   }
 }
+
+// In the worlds above, every period is over by the day of the trip. In these the driver is young,
+// periods are still to come, some categories are closed, and codes often need circumstances.
+pub fn world_of_learners(seed: Int) -> (Rulebook, Trip) {
+  var rng = random.new(u64(seed))
+  book = any_rulebook(edit rng)
+  var definitions = Definitions { categories: book.categories, codes: book.codes }
+  for name in category_names { definitions.categories[name].closed = rng.below(4) == 0 }
+  for name in code_names {
+    definitions.codes[name].needs = circumstances.filter(_ => rng.below(2) == 0)
+    if rng.below(2) == 0 { definitions.codes[name].limits.clear() }
+  }
+
+  definitions.older_rules = List.filled_by(rng.below(6), _ => {
+    var rule = any_rule_about_ages(edit rng)
+    rule.holders_of = pick(edit rng, category_names)
+    for edit grant in rule.grants { grant.codes = few_of(edit rng, code_names) }
+    rule
+  })
+
+  var trip = any_trip(edit rng)
+  year = 2001 + rng.below(3)
+  date = any_date(edit rng, year)
+  trip.driver.license.retain(line => line.issued <= date)
+  trip.date = date
+  trip.circumstances = Set.of(few_of(edit rng, circumstances))
+  (Rulebook.new(definitions) catch _ { panic("every name is defined") }, trip)
+}
