@@ -1,10 +1,13 @@
-// The English for rights, requirements and load rules, which explanations and teaching pairs share.
+// The English for rights, requirements, load rules and ways, which explanations, teaching pairs and
+// advice share.
+import time { Date }
 import ./entitlement { Requirement }
 import ./limits { Limit, Measure }
 import ./rights { Right }
 import ./rulebook { Rulebook }
 import ./towing { LoadRule }
 import ./trip { Driver }
+import ./ways { Way }
 
 pub fn kg(amount: Int) -> Text { "{amount.with_commas()} kg" }
 
@@ -62,4 +65,13 @@ pub table load_rule(rule: LoadRule) -> Str {
   :trailer_weight => "the loaded trailer must be within its permitted maximum"
   :towed_weight   => "the loaded trailer must be within the vehicle's towing limit"
   :train_weight   => "the two together must be within the vehicle's train limit"
+}
+
+// Lists a way's steps, for a trip that was to be made on `date`.
+pub fn way(given: Way, date: Date) -> Text {
+  var steps = List<Text>()
+  if given.date > date { steps.push("wait until {given.date}") }
+  if given.category is some(category) { steps.push("get {category}") }
+  for name in given.circumstances.keys().sorted() { steps.push("have \"{name}\"") }
+  steps.join(", ")
 }
