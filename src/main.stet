@@ -4,7 +4,9 @@ import io
 import json
 import printf
 import system
-import ./decision { decide }
+import ./advice { advise }
+import ./advice_text { advice_lines }
+import ./decision { Verdict, decide }
 import ./explanation { explain }
 import ./lessons { lesson }
 import ./rulebook { Rulebook, UnknownName }
@@ -12,8 +14,9 @@ import ./trip { Trip }
 
 // Decides whether a license covers a vehicle and its trailer. RULES and TRIP are JSON files.
 type Command =
-  | check(rules: cli.File, trip: cli.File)  // explain the verdict, and exit with 1 if it's a no
-  | pairs(rules: cli.File, trip: cli.File)  // show examples on both sides of the deciding limits
+  | check(rules: cli.File, trip: cli.File)   // explain the verdict, and exit with 1 if it's a no
+  | pairs(rules: cli.File, trip: cli.File)   // show examples on both sides of the deciding limits
+  | advise(rules: cli.File, trip: cli.File)  // say what it would take, and exit as check does
 
 Command is cli.Cli
 
@@ -49,17 +52,28 @@ fn print_lines(lines: [Text]) {
   io.with_stdout(add => for line in lines { add("{printf.replace_control_chars(line)}\n") })
 }
 
+fn exit_code(verdict: Verdict) -> u8 {
+  if verdict is :allowed { 0 } else { 1 }
+}
+
 fn run(command: Command) -> u8 {
   match command {
     :check(rules_file, trip_file) => {
       book = read_rules(rules_file)
       trip = read_trip(trip_file)
       print_lines(explain(book, trip))
-      if decide(book, trip).verdict is :allowed { 0 } else { 1 }
+      exit_code(decide(book, trip).verdict)
     }
     :pairs(rules_file, trip_file) => {
       print_lines(lesson(read_rules(rules_file), read_trip(trip_file)))
       0
+    }
+    :advise(rules_file, trip_file) => {
+      book = read_rules(rules_file)
+      trip = read_trip(trip_file)
+      given = advise(book, trip)
+      print_lines(advice_lines(given, trip.date))
+      exit_code(given.verdict)
     }
   }
 }

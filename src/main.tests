@@ -44,6 +44,32 @@ test "pairs prints the lesson, whatever the verdict" with scenarios {
   })
 }
 
+test "advise prints the advice, and exits as check does" with scenarios {
+  with_tool(() => {
+    stdout = """
+      Verdict: not covered by the license
+
+      Unloading won't pass the license test. Any one of these will:
+        - get B96
+        - tow another trailer, with a permitted maximum of 1,100 kg
+
+      """
+    expect run_command("advise rules trip") == CommandResult { exit_code: 1, stdout }
+
+    light = horsebox.replace("1300", "1100")
+    write_file("trip", light)
+    expect run_command("advise rules trip") == CommandResult { stdout: "Verdict: allowed\n" }
+
+    write_file("trip", light.replace(`"load_kg": 0`, `"load_kg": 401`))
+    expect run_command("advise rules trip").exit_code == 1
+
+    write_file("trip", horsebox.replace(`"B"`, `"b"`))
+    expect run_command("advise rules trip")
+      == refused("in the driver's license: the rules define no category b")
+    expect run_command("advise rules x") == refused("x: no such file or folder")
+  })
+}
+
 test "bad input gets a message that says where, and no verdict" with scenarios {
   with_tool(() => {
     expect run_command("check rules x") == refused("x: no such file or folder")
@@ -67,6 +93,9 @@ test "a name in the rules can't control the terminal" with scenarios {
   with_tool(() => {
     write_file("rules", classroom_rules.replace("BE-old", `BE\u001b[2J`))
     expect run_command("check rules trip").stdout.contains("BE\u{fffd}[2J")
+
+    write_file("rules", classroom_rules.replace("B96", `B\u001b[2J`))
+    expect run_command("advise rules trip").stdout.contains("get B\u{fffd}[2J")
   })
 }
 
@@ -86,4 +115,5 @@ test "damaged input is explained or refused, and never a panic" (
   lines = explain(book, asked) catch _ { return }
   expect lines[0].starts_with("Verdict: ")
   expect not lesson(book, asked).is_empty()
+  expect advice_lines(advise(book, asked), asked.date)[0] == lines[0]
 }

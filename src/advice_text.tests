@@ -1,0 +1,148 @@
+import ./advice { advise }
+import ./rulebook { Rulebook }
+import ./samples { classroom, line, trip_by }
+import ./trip { Kg, Trailer, Trip, Vehicle }
+
+fn advised(trip: Trip, book: Rulebook = classroom()) -> Text {
+  advice_lines(advise(book, trip), trip.date).join("\n")
+}
+
+fn student(category: Str, max_kg: Kg, empty_kg: Kg, load_kg: Kg) -> Trip {
+  var trip = trip_by("2001-05-20", line(category, "2019-09-02"), 3500)
+  trip.vehicle = Vehicle { ..trip.vehicle, max_kg, empty_kg, load_kg }
+  trip
+}
+
+fn braked(max_kg: Kg, empty_kg: Kg, load_kg: Kg) -> Trailer {
+  Trailer { max_kg, empty_kg, load_kg, has_brakes: true }
+}
+
+test "a van and a caravan need BE or a lighter trailer, and never BE-old" {
+  expect advised(Trip { ..student("B", 3500, 2200, 300), trailer: braked(1500, 1200, 100) }) == """
+    Verdict: not covered by the license
+
+    Unloading won't pass the license test. Any one of these will:
+      - get BE
+      - tow another trailer, with a permitted maximum of 750 kg
+    """
+}
+
+test "an allowed trip gets only its verdict" {
+  expect advised(Trip { ..student("BE", 3500, 2200, 1300), trailer: braked(1500, 1200, 300) })
+    == "Verdict: allowed"
+}
+
+test "getting a category again sheds its code, and the driver's code stays" {
+  var trip = student("B", 1900, 1300, 200)
+  trip.vehicle.passenger_seats = 4
+  trip.driver.license[0].codes.push("78")
+  trip.driver.codes.push("01")
+  expect advised(trip) == """
+    Verdict: not covered by the license
+
+    Unloading won't pass the license test. Any one of these will:
+      - have "automatic gearbox", have "glasses"
+      - get B, have "glasses"
+    """
+}
+
+test "a way may have all three steps, and a vehicle alone is given one load" {
+  var trip = trip_by("2008-02-29", line("B", "2025-06-10"), 12_000)
+  trip.vehicle = Vehicle { ..trip.vehicle, empty_kg: 5200, load_kg: 6801 }
+  trip.driver.codes.push("01")
+  expect advised(trip) == """
+    Verdict: not covered by the license, and overloaded
+
+    Unloading won't pass the license test. Any one of these will:
+      - wait until 2029-03-01, get C, have "glasses"
+
+    To pass the load test, carry 6,800 kg in the vehicle, leaving 1 kg behind.
+    """
+}
+
+test "a kept right may allow a lighter trailer, and moving load may leave nothing behind" {
+  var trip = trip_by("1970-03-14", line("B", "1990-07-02"), 6000)
+  trip.vehicle = Vehicle { ..trip.vehicle, empty_kg: 3600, load_kg: 1000, tows_braked_kg: 2800 }
+  trip.trailer = braked(3000, 900, 2100)
+  expect advised(trip) == """
+    Verdict: not covered by the license, and overloaded
+
+    Unloading won't pass the license test. Any one of these will:
+      - get C1E
+      - tow another trailer, with a permitted maximum of 2,250 kg
+
+    To pass the load test, carry 1,200 kg in the vehicle and 1,900 kg on the trailer, leaving 0 kg behind.
+    """
+}
+
+test "a trip that is only overloaded gets only the load's section" {
+  var trip = student("BE", 2400, 1750, 800)
+  trip.vehicle = Vehicle {
+    ..trip.vehicle,
+    passenger_seats: 4,
+    tows_braked_kg: 2000,
+    train_max_kg: 4200,
+  }
+
+  trip.trailer = braked(2000, 700, 1000)
+  expect advised(trip) == """
+    Verdict: overloaded
+
+    To pass the load test, carry 650 kg in the vehicle and 1,100 kg on the trailer, leaving 50 kg behind.
+    """
+}
+
+test "each section says so if nothing passes its test" {
+  var trip = student("B", 4600, 3000, 400)
+  trip.vehicle.passenger_seats = 16
+  trip.trailer = Trailer { max_kg: 1300, empty_kg: 751, load_kg: 0, has_brakes: false }
+
+  expect advised(trip) == """
+    Verdict: not covered by the license, and overloaded
+
+    Waiting, one new category and other circumstances can't pass the license test, even together.
+
+    No load passes the load test: even empty, this trailer is too heavy for this vehicle.
+    """
+}
+
+test "another trailer is listed even if there's no way" {
+  expect advised(Trip { ..student("B", 3500, 2200, 0), trailer: braked(3501, 1200, 0) }) == """
+    Verdict: not covered by the license
+
+    Unloading won't pass the license test. Any one of these will:
+      - tow another trailer, with a permitted maximum of 750 kg
+    """
+}
+
+test "a way may wait for an earlier age's period, and the trailer may have to stay behind" {
+  book = Rulebook.parse("""
+    \{"categories": \{
+      "B1": \{"min_age": 16, "vehicle": ["vehicle_max <= 550"]},
+      "B": \{"min_age": 18, "vehicle": ["vehicle_max <= 3500"], "trailers": [["trailer_max < 750"]],
+        "implies": ["B1"]},
+      "T": \{"min_age": 21, "vehicle": ["vehicle_max <= 40000"], "trailers": [[]]}},
+    "older_rules": [\{"name": "the farm trial", "holders_of": "T", "issued_from": "2027-06-01",
+      "issued_before": "2028-06-01", "min_age": 17, "grants": [\{"category": "T"}]}]}
+    """)
+
+  var trip = trip_by("2009-04-10", line("B1", "2025-05-02"), 3500)
+  trip.trailer = Trailer { max_kg: 200, empty_kg: 80, load_kg: 50, has_brakes: false }
+  trip.vehicle = Vehicle {
+    max_kg: 550,
+    empty_kg: 400,
+    load_kg: 100,
+    passenger_seats: 1,
+    tows_braked_kg: 300,
+    tows_unbraked_kg: 200,
+  }
+
+  expect advised(trip, book) == """
+    Verdict: not covered by the license
+
+    Unloading won't pass the license test. Any one of these will:
+      - wait until 2027-04-10, get B
+      - wait until 2027-06-01, get T
+      - leave the trailer behind
+    """
+}
