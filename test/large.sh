@@ -1,5 +1,5 @@
 #!/bin/sh
-# Runs both commands on a rulebook that is far larger than any country's: 1,000 categories in one
+# Runs each command on a rulebook that is far larger than any country's: 1,000 categories in one
 # chain of implications, each a kilogram heavier than the last, up to the largest weight.
 set -eu
 
@@ -29,6 +29,22 @@ grep -qx 'Verdict: allowed' out
 "$PROGRAM" pairs rules.json trip.json > out
 grep -qF '999,999,999 kg  allowed' out
 grep -qF '1,000,000,000 kg  not covered by the license' out
+
+# With no license, K500 is the least that would do, and K512 the least that needs no wait.
+cat > trip.json <<END
+{
+  "date": "0100-01-01",
+  "driver": {"born": "0000-01-01", "license": []},
+  "vehicle": {"max_kg": $((top - 500)), "empty_kg": 1, "load_kg": $top, "passenger_seats": 2}
+}
+END
+
+code=0
+"$PROGRAM" advise rules.json trip.json > out || code=$?
+[ $code = 1 ]
+[ "$(grep '^  - ' out)" = '  - get K512
+  - wait until 0244-01-01, get K500' ]
+grep -qF 'carry 999,999,499 kg in the vehicle, leaving 501 kg behind.' out
 
 # The same, with 1,000 earlier ages for one category: 18 in each even year, and 20 in each odd one.
 {
@@ -62,3 +78,18 @@ grep -qF 'old enough for C when it was issued: 19 against 20' out
 "$PROGRAM" pairs rules.json trip.json > out
 grep -qF '1518-12-31  allowed' out
 grep -qF '1520-01-01  allowed' out
+
+# This driver turns 18 in a year that asks for 20, and so has to wait for the next.
+cat > trip.json <<END
+{
+  "date": "1500-06-01",
+  "driver": {"born": "1499-06-01", "license": []},
+  "vehicle": {"max_kg": 1000, "empty_kg": 1, "load_kg": 0, "passenger_seats": 2}
+}
+END
+
+code=0
+"$PROGRAM" advise rules.json trip.json > out || code=$?
+[ $code = 1 ]
+[ "$(grep '^  - ' out)" = '  - wait until 1518-01-01, get C
+  - wait until 1520-06-01, get C-old' ]
