@@ -1,4 +1,5 @@
 // How to load a vehicle and its trailer so that they pass the load test. A license plays no part.
+import ./towing { obeys_plates }
 import ./trip { Kg, Trailer, Vehicle }
 
 pub data Loading {
@@ -10,6 +11,9 @@ pub data Loading {
 // Returns the loading that leaves the least behind, and then changes the vehicle's load the least.
 // It's none if the trailer is too heavy even when both are empty.
 pub fn best_loading(vehicle: Vehicle, trailer: Trailer?) -> Loading? {
+  claim if result is some(best) { is_best_loading(vehicle, trailer, best) }
+  claim if result is none { no_load_passes(vehicle, trailer) }
+
   vehicle_room = vehicle.max_kg - vehicle.empty_kg
   towed = trailer else {
     vehicle_kg = min(vehicle.load_kg, vehicle_room)
@@ -30,4 +34,36 @@ pub fn best_loading(vehicle: Vehicle, trailer: Trailer?) -> Loading? {
   carried = min(total, room)
   vehicle_kg = vehicle.load_kg.clamp(carried - trailer_room, min(vehicle_room, carried))
   Loading { vehicle_kg, trailer_kg: carried - vehicle_kg, left_behind_kg: total - carried }
+}
+
+// It accounts for all of the load, and passes. Any other that passes leaves more behind, or as much
+// with the vehicle's load no nearer to what it was.
+pub spec fn is_best_loading(vehicle: Vehicle, trailer: Trailer?, best: Loading) -> Bool {
+  total = vehicle.load_kg + (trailer?.load_kg else 0)
+  (best.trailer_kg is none) == (trailer is none)
+    and best.left_behind_kg >= 0
+    and best.vehicle_kg + (best.trailer_kg else 0) + best.left_behind_kg == total
+    and passes_with(vehicle, trailer, best.vehicle_kg, best.trailer_kg else 0)
+    and every front: Kg {
+      every back: Kg {
+        left = total - front - back
+        if left >= 0 and passes_with(vehicle, trailer, front, back) {
+          left > best.left_behind_kg
+            or (left == best.left_behind_kg
+              and (front - vehicle.load_kg).abs() >= (best.vehicle_kg - vehicle.load_kg).abs())
+        }
+      }
+    }
+}
+
+pub spec fn no_load_passes(vehicle: Vehicle, trailer: Trailer?) -> Bool {
+  trailer is not none and every front: Kg {
+    every back: Kg { not passes_with(vehicle, trailer, front, back) }
+  }
+}
+
+spec fn passes_with(vehicle: Vehicle, trailer: Trailer?, front: Kg, back: Kg) -> Bool {
+  loaded = Vehicle { ..vehicle, load_kg: front }
+  towed = trailer else return back == 0 and obeys_plates(loaded, none)
+  obeys_plates(loaded, Trailer { ..towed, load_kg: back })
 }
