@@ -34,7 +34,7 @@ pub spec fn covers(book: Rulebook, right: Right, papers: Papers) -> Bool {
   is_given(book, papers.driver, right) and permits(book, right, papers)
 }
 
-spec fn is_licensed(book: Rulebook, papers: Papers) -> Bool {
+pub spec fn is_licensed(book: Rulebook, papers: Papers) -> Bool {
   any right: Right { covers(book, right, papers) }
 }
 

@@ -5,7 +5,7 @@ import ./issue_ages { IssueAges, are_ages_for, is_old_enough }
 import ./limits { Limit, Ratings }
 import ./rights { Right, is_given, knows_license, rights_of }
 import ./rulebook { Age, Rulebook, allows_trailer }
-import ./trip { Driver, Trip }
+import ./trip { Driver, Kg, Trip }
 
 pub data Papers { date: Date, driver: Driver, ratings: Ratings, circumstances: Set<Text> }
 
@@ -21,6 +21,11 @@ pub fn Papers.of(trip: Trip) -> Papers {
     ratings: Ratings.of(trip.vehicle, trip.trailer),
     circumstances: trip.circumstances,
   }
+}
+
+// The same papers, with another trailer or none.
+pub fn Papers.towing(self, trailer_max_kg: Kg?) -> Papers {
+  Papers { ..self, ratings: @ratings.towing(trailer_max_kg) }
 }
 
 pub fn Papers.age(self) -> Int {
@@ -83,18 +88,49 @@ pub fn terms_of(book: Rulebook, driver: Driver) -> List<Terms> {
   }
 
   claim if succeeds {
-    every terms in result {
-      every papers: Papers {
-        if terms.are_met(papers) returns is_met {
-          if papers.driver == driver { is_met == permits(book, terms.right, papers) }
-        }
-      }
-    }
+    every terms in result { are_true_terms(book, driver, terms) }
   }
 
   rights = rights_of(book, driver)
   ages = driver.license.map(held => IssueAges.of(book, held.category))
   rights.map(right => Terms.of(book, driver, right, ages[right.line]))
+}
+
+// The terms are met exactly when their right permits a trip by this driver, whenever the license's
+// lines were issued.
+pub spec fn are_true_terms(book: Rulebook, driver: Driver, terms: Terms) -> Bool {
+  all_read_line(book, driver, terms.right.line, terms.requirements) and every papers: Papers {
+    if differ_only_in_issue_dates(papers.driver, driver) {
+      terms.hold_for(papers) == permits(book, terms.right, papers)
+    }
+  }
+}
+
+// No requirement looks at another line of the license, or at the ages for another category.
+spec fn all_read_line(
+  book: Rulebook,
+  driver: Driver,
+  line: Size,
+  requirements: [Requirement],
+) -> Bool {
+  held = driver.license.get(line) else return false
+  every requirement in requirements {
+    match requirement.condition {
+      :issued_from(read_line, _) | :issued_before(read_line, _) => read_line == line
+      :old_enough_at_issue(read_line, ages) =>
+        read_line == line and are_ages_for(ages, book, held.category)
+      :limit(_) | :min_age(_) | :circumstance(_) => true
+    }
+  }
+}
+
+pub spec fn differ_only_in_issue_dates(a: Driver, b: Driver) -> Bool {
+  a.born == b.born
+    and a.codes == b.codes
+    and a.license.size == b.license.size
+    and every i in 0..a.license.size {
+      a.license[i].category == b.license[i].category and a.license[i].codes == b.license[i].codes
+    }
 }
 
 // The right has to be one that `rights_of` gave for this rulebook and driver.
@@ -103,11 +139,7 @@ fn Terms.of(book: Rulebook, driver: Driver, take right: Right, ages: IssueAges) 
   proved require are_ages_for(ages, book, driver.license[right.line].category)
 
   claim result.right == old right
-  claim every papers: Papers {
-    if result.are_met(papers) returns is_met {
-      if papers.driver == driver { is_met == permits(book, old right, papers) }
-    }
-  }
+  claim are_true_terms(book, driver, result)
 
   category = book.categories[right.category]
   requirements = time_requirements(book, right, category.min_age, ages)
@@ -154,12 +186,14 @@ fn need_requirements(needs: [Text], code: Str) -> List<Requirement> {
 }
 
 fn code_requirements(book: Rulebook, names: [Text]) -> List<Requirement> {
+  claim every requirement in result { requirement.condition is :limit(_) | :circumstance(_) }
   claim every papers: Papers {
     all_met(result, papers) == names.all(name => obeys_code(book, name, papers))
   }
 
   var requirements = List<Requirement>()
   for done, name in names {
+    invariant every each in requirements { each.condition is :limit(_) | :circumstance(_) }
     invariant every papers: Papers {
       all_met(requirements, papers) == names[..done].all(each => obeys_code(book, each, papers))
     }
@@ -172,8 +206,23 @@ fn code_requirements(book: Rulebook, names: [Text]) -> List<Requirement> {
   requirements
 }
 
-spec fn all_met(requirements: [Requirement], papers: Papers) -> Bool {
-  every requirement in requirements { requirement.condition.is_met(papers) }
+pub spec fn all_met(requirements: [Requirement], papers: Papers) -> Bool {
+  every requirement in requirements { requirement.condition.holds_for(papers) }
+}
+
+// This is `is_met` for any papers, even those without the line that it reads.
+pub spec fn Condition.holds_for(self, papers: Papers) -> Bool {
+  match self {
+    :issued_from(line, _) | :issued_before(line, _) | :old_enough_at_issue(line, _) =>
+      line < papers.driver.license.size and @is_met(papers)
+    :limit(_) | :min_age(_) | :circumstance(_) => @is_met(papers)
+  }
+}
+
+pub spec fn Terms.hold_for(self, papers: Papers) -> Bool {
+  all_met(@requirements, papers)
+    and (papers.ratings.trailer_max_kg is none
+      or any option in @trailers { meets_all(option, papers) })
 }
 
 // What it means for a right to cover a trip, read straight from the rulebook.
@@ -204,7 +253,7 @@ spec fn is_in_time(
     and papers.age() >= (rule.min_age else min_age)
 }
 
-spec fn meets_all(limits: [Limit], papers: Papers) -> Bool {
+pub spec fn meets_all(limits: [Limit], papers: Papers) -> Bool {
   every limit in limits { limit.is_met(papers.ratings) }
 }
 
@@ -214,8 +263,19 @@ spec fn obeys_code(book: Rulebook, name: Str, papers: Papers) -> Bool {
 }
 
 pub fn Terms.are_met(self, papers: Papers) -> Bool {
+  claim result == @hold_for(papers)
+
   @requirements.all(requirement => requirement.condition.is_met(papers))
     and allows_trailer(@trailers, papers.ratings)
+}
+
+// Returns the limits among the requirements, which leaves out the trailer options.
+pub fn Terms.limits(self) -> List<Limit> {
+  claim every limit: Limit {
+    result.has(limit) == @requirements.any(requirement => requirement.condition == :limit(limit))
+  }
+
+  @requirements.filter_map(each => if each.condition is :limit(limit) { limit } else { none })
 }
 
 // Returns the requirements that aren't met, which leaves out the trailer options.

@@ -22,6 +22,9 @@ pub fn Ratings.of(vehicle: Vehicle, trailer: Trailer?) -> Ratings {
   }
 }
 
+// The same vehicle, with another trailer or none.
+pub fn Ratings.towing(self, trailer_max_kg: Kg?) -> Ratings { Ratings { ..self, trailer_max_kg } }
+
 pub table Measure | is_weight: Bool | title: Str {
   vehicle_max     | true            | "the vehicle's permitted maximum"
   vehicle_empty   | true            | "the vehicle's empty weight"
@@ -73,7 +76,19 @@ pub fn Limit.is_met(self, ratings: Ratings) -> Bool {
 // Returns the greatest permitted maximum that this limit lets a trailer have, which may be below 0.
 // It's none if a heavier trailer never breaks the limit.
 pub fn Limit.trailer_ceiling(self, ratings: Ratings) -> Int? {
-  alone = Ratings { ..ratings, trailer_max_kg: none }
+  claim every kg: Kg {
+    if result is some(ceiling) { @is_met(ratings.towing(kg)) == (kg <= ceiling) }
+  }
+
+  claim every kg: Kg {
+    every heavier: Kg {
+      if result is none and kg <= heavier and @is_met(ratings.towing(kg)) {
+        @is_met(ratings.towing(heavier))
+      }
+    }
+  }
+
+  alone = ratings.towing(none)
   slack = @bound_amount(alone) - alone.amount(@measure)
   bound_counts_trailer = @bound is :measured(other) and other.counts_trailer()
   match (@measure.counts_trailer(), @comparison, bound_counts_trailer) {

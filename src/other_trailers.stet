@@ -1,6 +1,8 @@
 // What the license test would say to a lighter trailer, or to none.
-import ./entitlement { Papers, Terms, terms_of }
+import ./decision { is_licensed }
+import ./entitlement { Papers, Terms, all_met, meets_all, permits, terms_of }
 import ./limits { Limit, Ratings }
+import ./rights { knows_license }
 import ./rulebook { Rulebook }
 import ./trip { Kg }
 
@@ -11,35 +13,89 @@ pub type TrailerAdvice =
 // Returns the greatest lower permitted maximum that passes the license test, or else says whether
 // the vehicle alone does. It fails when `decide` does.
 pub fn trailer_advice(book: Rulebook, papers: Papers) -> TrailerAdvice? {
+  claim succeeds == knows_license(book, papers.driver)
+  claim if succeeds { is_best_trailer_advice(book, papers, result) }
+
   rights = terms_of(book, papers.driver)
   max_kg = try papers.ratings.trailer_max_kg
 
-  var towing = papers, greatest = 0
-  for terms in rights {
-    for option in terms.trailers {
-      // If a right covers any lighter trailer by this option, it covers the heaviest that fits.
-      kg = ceiling(terms, option, papers.ratings, max_kg - 1)
-      if kg <= greatest { continue }
-      towing.ratings.trailer_max_kg = kg
-      if terms.are_met(towing) { greatest = kg }
+  var greatest: Kg = 0
+  for done, terms in rights {
+    invariant greatest == 0 or (greatest < max_kg and is_licensed(book, papers.towing(greatest)))
+    invariant every kg: Kg {
+      every each in rights[..done] {
+        if greatest < kg < max_kg { not permits(book, each.right, papers.towing(kg)) }
+      }
+    }
+
+    greatest = max(greatest, heaviest_trailer(terms, papers, max_kg))
+  }
+
+  prove none_passes_between(book, papers, greatest, max_kg)
+  if greatest > 0 { return :lower_maximum(greatest) }
+  alone = papers.towing(none)
+  prove every terms in rights { terms.hold_for(alone) == permits(book, terms.right, alone) }
+  prove is_licensed(book, alone) == rights.any(terms => terms.hold_for(alone))
+  if rights.any(terms => terms.are_met(alone)) { :leave_behind } else { none }
+}
+
+pub spec fn is_best_trailer_advice(book: Rulebook, papers: Papers, advice: TrailerAdvice?) -> Bool {
+  max_kg = papers.ratings.trailer_max_kg else return advice is none
+  if advice is some(:lower_maximum(kg)) {
+    return 1 <= kg < max_kg
+      and is_licensed(book, papers.towing(kg))
+      and none_passes_between(book, papers, kg, max_kg)
+  }
+
+  none_passes_between(book, papers, 0, max_kg)
+    and (advice is some(:leave_behind)) == is_licensed(book, papers.towing(none))
+}
+
+spec fn none_passes_between(book: Rulebook, papers: Papers, low: Kg, high: Kg) -> Bool {
+  every kg: Kg {
+    if low < kg < high { not is_licensed(book, papers.towing(kg)) }
+  }
+}
+
+// Returns the greatest permitted maximum under `max_kg` that meets a right's terms, or 0 if none
+// does.
+fn heaviest_trailer(terms: Terms, papers: Papers, max_kg: Kg) -> Kg {
+  claim result == 0 or (result < max_kg and terms.hold_for(papers.towing(result)))
+  claim every kg: Kg {
+    if result < kg < max_kg { not terms.hold_for(papers.towing(kg)) }
+  }
+
+  var heaviest: Kg = 0
+  for done, option in terms.trailers {
+    invariant heaviest == 0 or (heaviest < max_kg and terms.hold_for(papers.towing(heaviest)))
+    invariant every kg: Kg {
+      every each in terms.trailers[..done] {
+        if heaviest < kg < max_kg { not is_met_by(terms, each, papers.towing(kg)) }
+      }
+    }
+
+    // If any lighter trailer passes by this option, so does the heaviest that its limits allow.
+    kg = ceiling(terms.limits() + option, papers.ratings, max_kg - 1)
+    if kg > heaviest and terms.are_met(papers.towing(kg)) { heaviest = kg }
+  }
+
+  heaviest
+}
+
+spec fn is_met_by(terms: Terms, option: [Limit], papers: Papers) -> Bool {
+  all_met(terms.requirements, papers) and meets_all(option, papers)
+}
+
+// Returns the greatest permitted maximum, up to `most`, that isn't too heavy for any of the limits.
+fn ceiling(limits: [Limit], ratings: Ratings, most: Int) -> Int {
+  claim result <= most
+  claim every kg: Kg {
+    if kg <= most and limits.all(limit => limit.is_met(ratings.towing(kg))) {
+      kg <= result and every heavier: Kg {
+        if kg <= heavier <= result { limits.all(limit => limit.is_met(ratings.towing(heavier))) }
+      }
     }
   }
 
-  if greatest > 0 { return :lower_maximum(greatest) }
-  towing.ratings.trailer_max_kg = none
-  if rights.any(terms => terms.are_met(towing)) { :leave_behind } else { none }
-}
-
-// Returns the greatest permitted maximum, up to `most`, that isn't too heavy for a right's
-// requirements or for one of its trailer options.
-fn ceiling(terms: Terms, option: [Limit], ratings: Ratings, most: Int) -> Int {
-  var kg = most
-  for requirement in terms.requirements {
-    :limit(limit) = requirement.condition else continue
-    kg = min(kg, limit.trailer_ceiling(ratings) else kg)
-  }
-
-  for limit in option { kg = min(kg, limit.trailer_ceiling(ratings) else kg) }
-
-  kg
+  min(most, limits.filter_map(limit => limit.trailer_ceiling(ratings)).min() else most)
 }
