@@ -72,7 +72,7 @@ pub spec fn is_old_enough(book: Rulebook, driver: Driver, line: Size, date: Date
 }
 
 // What it means for an age to be enough on a day, read straight from the rulebook.
-spec fn may_be_issued(book: Rulebook, name: Str, age: Int, date: Date) -> Bool {
+pub spec fn may_be_issued(book: Rulebook, name: Str, age: Int, date: Date) -> Bool {
   category = book.categories.get(name) else return false
   age >= category.min_age
     or any rule in book.older_rules { has_age_under(book, rule, name, age, date) }

@@ -44,7 +44,7 @@ pub fn first_issue_day(ages: IssueAges, driver: Driver, start: Date) -> Date? {
   earliest
 }
 
-spec fn is_issue_day(ages: IssueAges, driver: Driver, date: Date) -> Bool {
+pub spec fn is_issue_day(ages: IssueAges, driver: Driver, date: Date) -> Bool {
   driver.born <= date and ages.allow(driver.age_on(date), date)
 }
 
