@@ -1,10 +1,12 @@
 // What it would take to make a trip.
-import ./decision { Verdict, decide }
-import ./easiest { easiest_ways }
+import ./decision { Verdict, decide, is_licensed }
+import ./easiest { are_easiest_ways, easiest_ways }
 import ./entitlement { Papers }
-import ./loading { Loading, best_loading }
-import ./other_trailers { TrailerAdvice, trailer_advice }
+import ./loading { Loading, best_loading, is_best_loading, no_load_passes }
+import ./other_trailers { TrailerAdvice, is_best_trailer_advice, trailer_advice }
+import ./rights { knows_license }
 import ./rulebook { Rulebook }
+import ./towing { obeys_plates }
 import ./trip { Trailer, Trip, Vehicle }
 import ./ways { Way }
 import ./wording
@@ -20,6 +22,14 @@ pub type LoadAdvice = carry(Loading) | no_load_passes
 
 // Fails when `decide` does.
 pub fn advise(book: Rulebook, trip: Trip) -> Advice {
+  claim succeeds == knows_license(book, trip.driver)
+  claim if succeeds { result.verdict == decide(book, trip).verdict }
+  claim if succeeds {
+    is_right_about_license(book, Papers.of(trip), result.license)
+  }
+
+  claim if succeeds { is_right_about_load(trip.vehicle, trip.trailer, result.load) }
+
   verdict = decide(book, trip).verdict
   Advice {
     verdict,
@@ -28,7 +38,29 @@ pub fn advise(book: Rulebook, trip: Trip) -> Advice {
   }
 }
 
+pub spec fn is_right_about_license(book: Rulebook, papers: Papers, advice: LicenseAdvice?) -> Bool {
+  given = advice else return is_licensed(book, papers)
+  not is_licensed(book, papers)
+    and are_easiest_ways(book, papers, given.ways)
+    and is_best_trailer_advice(book, papers, given.trailer)
+}
+
+pub spec fn is_right_about_load(vehicle: Vehicle, trailer: Trailer?, advice: LoadAdvice?) -> Bool {
+  match advice {
+    none => obeys_plates(vehicle, trailer)
+    some(:carry(loading)) =>
+      not obeys_plates(vehicle, trailer) and is_best_loading(vehicle, trailer, loading)
+    some(:no_load_passes) => no_load_passes(vehicle, trailer)
+  }
+}
+
 fn license_advice(book: Rulebook, papers: Papers) -> LicenseAdvice {
+  require papers.driver.born <= papers.date
+
+  claim succeeds == knows_license(book, papers.driver)
+  claim if succeeds { are_easiest_ways(book, papers, result.ways) }
+  claim if succeeds { is_best_trailer_advice(book, papers, result.trailer) }
+
   ways = easiest_ways(book, papers)
     .sorted_by(way => (way.date, way.category is not none, wording.way(way, papers.date)))
 

@@ -122,7 +122,7 @@ fn license_test(book: Rulebook, trip: Trip) -> (Bool, Entitlement)? {
   (decision.verdict.is_covered, decision.entitlement)
 }
 
-spec fn differ_only_in_loads(a: Trip, b: Trip) -> Bool {
+pub spec fn differ_only_in_loads(a: Trip, b: Trip) -> Bool {
   a.date == b.date
     and a.driver == b.driver
     and identical(a.circumstances, b.circumstances)

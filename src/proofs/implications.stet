@@ -57,3 +57,48 @@ proof fn nothing_is_missed(categories: Map<Text, Category>, held: Str, names: [T
     chain_stays_inside(categories, held, names, chain.length)
   }
 }
+
+proof fn chains_join(categories: Map<Text, Category>, held: Str, middle: Str, length: Int) {
+  require comes_with(categories, held, middle)
+  decreases length
+
+  claim every other: Text {
+    if leads_to(categories, middle, other, length) { comes_with(categories, held, other) }
+  }
+
+  if length > 0 {
+    chains_join(categories, held, middle, length - 1)
+    prove every other: Text {
+      every last, category in categories {
+        if category.implies.has(other) and leads_to(categories, middle, last, length - 1) {
+          comes_with(categories, held, other)
+        }
+      }
+    } by {
+      one_more_implication(categories, held, last, other)
+    }
+  }
+}
+
+pub proof fn implication_is_transitive(
+  categories: Map<Text, Category>,
+  held: Str,
+  middle: Str,
+  other: Str,
+) {
+  require comes_with(categories, held, middle), comes_with(categories, middle, other)
+
+  claim comes_with(categories, held, other)
+
+  prove every chain: Chain {
+    if leads_to(categories, middle, other, chain.length) { comes_with(categories, held, other) }
+  } by {
+    chains_join(categories, held, middle, chain.length)
+  }
+}
+
+pub proof fn implication_is_reflexive(categories: Map<Text, Category>, held: Str) {
+  claim comes_with(categories, held, held)
+
+  chain_is_enough(categories, held, held, Chain { length: 0 })
+}

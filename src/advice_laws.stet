@@ -1,0 +1,80 @@
+// What a student can rely on in advice. Each law compares two calls. There's no code here.
+import ./advice { Advice, advise, is_right_about_license, is_right_about_load }
+import ./decision { covers, decide, differ_only_in_loads, is_licensed }
+import ./entitlement { Papers }
+import ./rights { Right }
+import ./rulebook { Rulebook }
+import ./towing { obeys_plates }
+import ./trip { Trailer, Trip, Vehicle }
+import ./ways { Way, is_followed }
+
+// Any trip that takes one of the listed ways, if the license needs one, and carries the loads that
+// were advised, if any were, is allowed.
+pub proof fn following_it_is_allowed(book: Rulebook, trip: Trip, way: Way, after: Trip) {
+  require is_followed(way, Papers.of(trip), Papers.of(after))
+
+  claim if advise(book, trip) returns advice {
+    if decide(book, after) returns decision {
+      if offers(advice, trip, way) and carries(advice, trip, after) { decision.verdict is :allowed }
+    }
+  }
+
+  prove every advice: Advice {
+    if is_right_about_license(book, Papers.of(trip), advice.license) and offers(advice, trip, way) {
+      is_licensed(book, Papers.of(after))
+    }
+  } by {
+    if advice.license is none {
+      prove every right: Right {
+        if covers(book, right, Papers.of(trip)) { covers(book, right, Papers.of(after)) }
+      }
+    }
+  }
+
+  prove every advice: Advice {
+    if is_right_about_load(trip.vehicle, trip.trailer, advice.load)
+        and carries(advice, trip, after) {
+      obeys_plates(after.vehicle, after.trailer)
+    }
+  }
+}
+
+// A trip that is covered already needs no step.
+spec fn offers(advice: Advice, trip: Trip, way: Way) -> Bool {
+  license = advice.license
+    else return way.date == trip.date and way.category is none and way.circumstances.is_empty()
+  license.ways.has(way)
+}
+
+// The vehicle and the trailer are the trip's own, with the loads that were advised.
+spec fn carries(advice: Advice, trip: Trip, after: Trip) -> Bool {
+  load = advice.load else return after.vehicle == trip.vehicle and after.trailer == trip.trailer
+  :carry(loading) = load else return false
+  after.vehicle == Vehicle { ..trip.vehicle, load_kg: loading.vehicle_kg }
+    and match (trip.trailer, loading.trailer_kg) {
+      (some(towed), some(load_kg)) => after.trailer == Trailer { ..towed, load_kg }
+      else => after.trailer is none
+    }
+}
+
+pub proof fn loads_never_change_the_license_advice(book: Rulebook, a: Trip, b: Trip) {
+  require differ_only_in_loads(a, b)
+
+  claim if advise(book, a) returns one {
+    if advise(book, b) returns other { one.license == other.license }
+  }
+}
+
+// Nor does anything else but the vehicle and the trailer, even the rules.
+pub proof fn licenses_never_change_the_load_advice(
+  book: Rulebook,
+  a: Trip,
+  other_book: Rulebook,
+  b: Trip,
+) {
+  require a.vehicle == b.vehicle, a.trailer == b.trailer
+
+  claim if advise(book, a) returns one {
+    if advise(other_book, b) returns other { one.load == other.load }
+  }
+}
