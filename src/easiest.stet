@@ -3,7 +3,7 @@ part proofs/ease
 
 import ./entitlement { Papers }
 import ./rights { knows_license }
-import ./rulebook { Rulebook, comes_with, implication_is_reflexive, implication_is_transitive }
+import ./rulebook { Rulebook, comes_with, implication_is_transitive }
 import ./ways { Way, is_sure_way, is_way, shortens, ways_by_getting, ways_by_held_rights }
 
 // Each category, with itself and all that it implies.
@@ -38,10 +38,6 @@ pub fn easiest_ways(book: Rulebook, papers: Papers) -> List<Way> {
     proof stands_for_longer_ways(book, found, thinned)
     proof answers_add_up(book, ways, thinned)
     ways.append(thinned)
-  }
-
-  prove every other: Way {
-    if is_way(book, papers, other) { is_answered(book, ways, other) }
   }
 
   easiest = easiest_of(book, ways, implied)
@@ -97,11 +93,7 @@ fn implied_by_each(book: Rulebook) -> Implied {
   claim succeeds and follows_rules(book, result)
 
   var implied = Map<Text, Set<Text>>()
-  for name, _ in book.categories {
-    invariant follows_rules(book, implied)
-
-    implied[name] = Set.of(book.with_implied(name))
-  }
+  for name, _ in book.categories { implied[name] = Set.of(book.with_implied(name)) }
 
   implied
 }

@@ -124,7 +124,7 @@ spec fn all_read_line(
   }
 }
 
-pub spec fn differ_only_in_issue_dates(a: Driver, b: Driver) -> Bool {
+spec fn differ_only_in_issue_dates(a: Driver, b: Driver) -> Bool {
   a.born == b.born
     and a.codes == b.codes
     and a.license.size == b.license.size
@@ -193,7 +193,6 @@ fn code_requirements(book: Rulebook, names: [Text]) -> List<Requirement> {
 
   var requirements = List<Requirement>()
   for done, name in names {
-    invariant every each in requirements { each.condition is :limit(_) | :circumstance(_) }
     invariant every papers: Papers {
       all_met(requirements, papers) == names[..done].all(each => obeys_code(book, each, papers))
     }

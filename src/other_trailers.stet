@@ -34,8 +34,6 @@ pub fn trailer_advice(book: Rulebook, papers: Papers) -> TrailerAdvice? {
   prove none_passes_between(book, papers, greatest, max_kg)
   if greatest > 0 { return :lower_maximum(greatest) }
   alone = papers.towing(none)
-  prove every terms in rights { terms.hold_for(alone) == permits(book, terms.right, alone) }
-  prove is_licensed(book, alone) == rights.any(terms => terms.hold_for(alone))
   if rights.any(terms => terms.are_met(alone)) { :leave_behind } else { none }
 }
 

@@ -4,9 +4,7 @@ part proofs/new_lines
 
 import time { Date }
 import ./decision { covers, is_licensed }
-import ./entitlement {
-  Papers, Requirement, Terms, are_true_terms, differ_only_in_issue_dates, permits, terms_of,
-}
+import ./entitlement { Papers, Requirement, Terms, are_true_terms, terms_of }
 import ./issue_ages { IssueAges, are_ages_for, may_be_issued }
 import ./issue_dates { first_issue_day, is_issue_day }
 import ./rights { Right, is_given, knows_license }
@@ -119,7 +117,6 @@ pub fn ways_by_held_rights(book: Rulebook, papers: Papers) -> List<Way> {
   rights = terms_of(book, papers.driver)
   var ways = List<Way>()
   for done, terms in rights {
-    invariant every way in ways { is_sure_way(book, papers, way) }
     invariant every other: Way {
       every each in rights[..done] {
         if other.category is none and papers.date <= other.date and meets(other, papers, each) {
@@ -282,12 +279,7 @@ fn first_day_of_age(terms: Terms, papers: Papers) -> Date? {
   }
 
   var first = papers.date
-  for done, requirement in terms.requirements {
-    invariant every date: Date {
-      (first <= date)
-        == (papers.date <= date and is_of_age(terms.requirements[..done], papers.driver, date))
-    }
-
+  for requirement in terms.requirements {
     :min_age(years) = requirement.condition else continue
     first = max(first, try papers.driver.birthday(years))
   }
@@ -308,11 +300,7 @@ fn first_day_in_period(terms: Terms, start: Date) -> Date {
   }
 
   var day = start
-  for done, requirement in terms.requirements {
-    invariant every date: Date {
-      (day <= date) == (start <= date and has_begun(terms.requirements[..done], date))
-    }
-
+  for requirement in terms.requirements {
     if requirement.condition is :issued_from(_, first) { day = max(day, first) }
   }
 
@@ -333,13 +321,7 @@ fn missing_circumstances(terms: Terms, papers: Papers) -> Set<Text> {
   }
 
   var missing = Set<Text>()
-  for done, requirement in terms.requirements {
-    invariant every name: Text {
-      missing.has(name)
-        == (not papers.circumstances.has(name)
-          and terms.requirements[..done].any(each => each.condition == :circumstance(name)))
-    }
-
+  for requirement in terms.requirements {
     :circumstance(name) = requirement.condition else continue
     if not papers.circumstances.has(name) { missing.add(name) }
   }

@@ -20,7 +20,6 @@ proof fn easier_is_transitive(book: Rulebook, a: Way, b: Way, c: Way) {
   claim if is_easier(book, b, c) { is_easier(book, a, c) }
 
   no_harder_is_transitive(book, a, b, c)
-  no_harder_is_transitive(book, c, a, b)
 }
 
 proof fn answers_carry_over(book: Rulebook, ways: [Way], kept: [Way]) {
@@ -52,13 +51,6 @@ proof fn stands_for_longer_ways(book: Rulebook, ways: [Way], kept: [Way]) {
   }
 
   answers_carry_over(book, ways, kept)
-  prove every other: Way {
-    every way in ways {
-      if shortens(way, other) { way == other or is_easier(book, way, other) }
-    }
-  } by {
-    if way.category is some(name) { implication_is_reflexive(book.categories, name) }
-  }
 }
 
 proof fn none_is_easier(book: Rulebook, papers: Papers, listed: [Way]) {

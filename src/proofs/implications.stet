@@ -96,9 +96,3 @@ pub proof fn implication_is_transitive(
     chains_join(categories, held, middle, chain.length)
   }
 }
-
-pub proof fn implication_is_reflexive(categories: Map<Text, Category>, held: Str) {
-  claim comes_with(categories, held, held)
-
-  chain_is_enough(categories, held, held, Chain { length: 0 })
-}

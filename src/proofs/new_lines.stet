@@ -6,13 +6,6 @@ proof fn held_right_is_enough(book: Rulebook, papers: Papers, terms: Terms, way:
   require way.category is none, papers.date <= way.date, meets(way, papers, terms)
 
   claim is_sure_way(book, papers, way)
-
-  prove every after: Papers {
-    if is_followed(way, papers, after) { covers(book, terms.right, after) }
-  } by {
-    prove terms.hold_for(after)
-    prove differ_only_in_issue_dates(after.driver, papers.driver)
-  }
 }
 
 proof fn new_right_is_enough(
@@ -32,13 +25,6 @@ proof fn new_right_is_enough(
   require may_follow(book, papers, way), meets(way, papers, terms)
 
   claim is_sure_way(book, papers, way)
-
-  prove every after: Papers {
-    if is_followed(way, papers, after) { covers(book, terms.right, after) }
-  } by {
-    prove terms.hold_for(after)
-    prove differ_only_in_issue_dates(after.driver, driver)
-  }
 }
 
 // A right depends on its own line, and on no other.
@@ -70,7 +56,6 @@ proof fn held_lines_do_no_harm(book: Rulebook, papers: Papers, way: Way) {
     if is_followed(way, papers, after) { is_licensed(book, after) }
   } by {
     spec alone = with_only_line(after, papers.driver.license.size)
-    prove is_followed(way, without_license(papers), alone)
     prove every right: Right {
       if covers(book, right, alone) { is_licensed(book, after) }
     } by {
@@ -94,11 +79,9 @@ proof fn one_line_is_enough(book: Rulebook, papers: Papers, way: Way) {
     if right.line < papers.driver.license.size {
       spec held = Papers { ..after, driver: papers.driver }
       right_moves_with_line(book, right, after, held, right.line)
-      prove is_followed(Way { ..way, category: none }, papers, held)
     } else {
       spec alone = with_only_line(after, papers.driver.license.size)
       right_moves_with_line(book, right, after, alone, 0)
-      prove is_followed(way, without_license(papers), alone)
     }
   }
 }
