@@ -1,6 +1,6 @@
 import ./facts { facts_of }
 import ./samples { car_rules, classroom, line, trailer, trip_by, trip_of, van }
-import ./trip { Trailer, Vehicle }
+import ./trip { Trailer, Vehicle, max_weight }
 
 fn taught(trip: Trip) -> Text { lesson(classroom(), trip).join("\n") }
 
@@ -133,4 +133,12 @@ test "a limit in one of a category's trailer options isn't taught as the whole r
   expect lesson(classroom(), trip_of([line("B")], van(2400), trailer(1300)))[3]
     == "   For B, unless the trailer's permitted maximum is at most 750 kg, "
       + "the combined permitted maximum must be at most 3,500 kg."
+}
+
+test "leaving out the train limit isn't a change to a towing limit" {
+  vehicle = Vehicle { ..van(max_weight), empty_kg: max_weight, train_max_kg: max_weight }
+  trip = trip_of([], vehicle, trailer(750))
+  unlimited = Trip { ..trip, vehicle: Vehicle { ..vehicle, train_max_kg: none } }
+  expect not decide(classroom(), unlimited).verdict.is_overloaded
+  expect lesson(classroom(), trip) == [no_license_pair, no_load_pair]
 }
