@@ -41,18 +41,23 @@ pub spec fn is_best_trailer_advice(book: Rulebook, papers: Papers, advice: Trail
   max_kg = papers.ratings.trailer_max_kg else return advice is none
   if advice is some(:lower_maximum(kg)) {
     return 1 <= kg < max_kg
-      and is_licensed(book, papers.towing(kg))
+      and passes_towing(book, papers, kg)
       and none_passes_between(book, papers, kg, max_kg)
   }
 
   none_passes_between(book, papers, 0, max_kg)
-    and (advice is some(:leave_behind)) == is_licensed(book, papers.towing(none))
+    and (advice is some(:leave_behind)) == passes_towing(book, papers, none)
 }
 
 spec fn none_passes_between(book: Rulebook, papers: Papers, low: Kg, high: Kg) -> Bool {
   every kg: Kg {
-    if low < kg < high { not is_licensed(book, papers.towing(kg)) }
+    if low < kg < high { not passes_towing(book, papers, kg) }
   }
+}
+
+// This doesn't call `Papers.towing`, so that a slip there can't hide from the claims.
+spec fn passes_towing(book: Rulebook, papers: Papers, trailer_max_kg: Kg?) -> Bool {
+  is_licensed(book, Papers { ..papers, ratings: Ratings { ..papers.ratings, trailer_max_kg } })
 }
 
 // Returns the greatest permitted maximum under `max_kg` that meets a right's terms, or 0 if none
