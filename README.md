@@ -1,8 +1,9 @@
 # What May I Drive
 
 A library, with a small command, that decides whether a license covers a vehicle and its trailer.
-It explains the verdict, and makes teaching pairs: near-identical examples on opposite sides of the
-deciding limit. A trip is allowed if it passes two separate tests.
+It explains the verdict, says what it would take to make the trip, and makes teaching pairs:
+near-identical examples on opposite sides of the deciding limit. A trip is allowed if it passes two
+separate tests.
 
 - **The license test** goes by permitted maximum weights, seats, age, restriction codes and rights
   kept from older rules. It never sees a load.
@@ -29,9 +30,21 @@ the second is a trip. The sample rules are for a classroom, and aren't any count
        For B, unless the trailer's permitted maximum is at most 750 kg, the combined permitted maximum must be at most 3,500 kg.
     ...
 
-`check` exits with 0 if the trip is allowed, and 1 if it isn't. Both exit with 2 for bad input,
-which includes a misspelled field, and a category or a code that the rules don't define. They
-also exit with 2 if the answer can't be written.
+    $ tmp/main advise examples/rules.json examples/horsebox.json
+    Verdict: not covered by the license
+
+    Unloading won't pass the license test. Any one of these will:
+      - get B96
+      - tow another trailer, with a permitted maximum of 1,100 kg
+
+`advise` has a section for each failed test. For the license test it lists the easiest *ways*, which
+keep the vehicle and trailer, and may wait, get one category and add circumstances. A line about a
+lighter trailer, or none, may follow them. For the load test it says what to carry where, with the
+trip's own trailer. NOTES.md has the exact rules.
+
+`check` and `advise` exit with 0 if the trip is allowed, and 1 if it isn't. All three exit with 2
+for bad input, which includes a misspelled field, and a category or a code that the rules don't
+define. They also exit with 2 if the answer can't be written.
 
 ## Writing the rules
 
@@ -43,7 +56,7 @@ also exit with 2 if the answer can't be written.
 | | `vehicle` | limits that must all be met |
 | | `trailers`? | lists of limits, and a trailer must meet all of one list. `[[]]` covers any trailer, and `[]` none |
 | | `implies`? | other categories that come with it |
-| | `closed`? | `true` if nobody can get it now. It may still be held, implied or kept |
+| | `closed`? | `true` if nobody can get it now, so it's never advised. It may still be held, implied or kept |
 | `codes`? | `meaning` | words for the explanation |
 | | `limits`?, `needs`? | more limits, and circumstances that the trip must have |
 | `older_rules`? | `name`, `holders_of` | the category whose holders it protects |
@@ -86,6 +99,7 @@ From a file in src/:
 
 ```stet
 import io
+import ./advice { advise }
 import ./decision { decide }
 import ./pairs { teaching_pairs }
 import ./rulebook { Rulebook }
@@ -98,11 +112,17 @@ fn main() {
   for pair in teaching_pairs(book, trip) {
     Console.print("{pair.fact}: {pair.within.verdict}, then {pair.beyond.verdict}")
   }
+
+  if advise(book, trip).license is some(advice) {
+    for way in advice.ways { Console.print(decide(book, way.follow(trip)).verdict.words) }
+  }
 }
 ```
 
-Each example in a pair is a whole `Trip`. `explanation.explain` and `lessons.lesson` return the
-lines that the two commands print. The library reads no files and no clock.
+Each example in a pair is a whole `Trip`. `advise` returns an `Advice`, whose `license` and `load`
+are none for a test that the trip passes. `explanation.explain`, `lessons.lesson` and
+`advice_text.advice_lines` return the lines that the three commands print. The library reads no
+files and no clock.
 
 ## What is proved
 
@@ -125,8 +145,8 @@ They're about the values that the library gives, and stop short of the printed t
   driver was old enough for it.
 - A trip is called overloaded exactly when it breaks a plate or a towing limit. It's allowed exactly
   when it's covered and not overloaded, and so never with an empty license.
-- `Rulebook.new`, `decide` and `teaching_pairs` refuse their input exactly when it has a category or
-  a code that the rules don't define.
+- `Rulebook.new`, `decide`, `teaching_pairs` and `advise` refuse their input exactly when it has a
+  category or a code that the rules don't define.
 - The two examples of a pair are the given trip but for one fact, in which they're exactly one
   kilogram, seat or day apart, or a yes against a no.
 - They get different verdicts, and only one meets the limit that the pair names. If it names a
@@ -138,6 +158,19 @@ They're about the values that the library gives, and stop short of the printed t
 - The reasons why a right covers a trip are true rules: no other trip that it covers breaks one,
   except by a trailer option that is named with it, or by having no trailer. That pairs and
   explanations pass these reasons on unchanged is only tested.
+- Advice has the same verdict as `decide`, and a part for just the tests that the trip fails.
+- A trip that follows any listed way, and carries any loads advised, is allowed, unless the advice
+  is that no load passes. A way never goes back in time, or gets a category that is closed or that
+  the driver is too young for on its day.
+- Every way is listed or has an easier one listed, so none is listed only if there is none. No
+  listed way has an easier one, and none is listed twice.
+- The other trailer's permitted maximum is the greatest lower one that passes the license test.
+  If none from 1 kg up does, the advice is to leave the trailer behind exactly when that passes.
+- The loads advised pass the load test, and with what's left behind they add up to the trip's. No
+  loading that passes leaves less behind, or as little with the vehicle's load nearer to what it
+  was. If the advice is that no load passes, none does.
+- Changing a load never changes the license advice. The load advice depends only on the vehicle and
+  the trailer.
 
 ## What is only tested
 
@@ -148,6 +181,8 @@ They're about the values that the library gives, and stop short of the printed t
   tries each of those facts a step at a time, on random rulebooks.
 - That the limit in a pair is one of those that its right sets, and is given with the right code
   and exceptions.
+- The order of the ways, and of a way's steps.
+- That closing a category changes no explanation and no pair.
 - That valid input never makes the library crash or run forever.
 - Reading the files, limits included, and the command's exit codes.
 - All the wording, and the figures and reasons that an explanation shows. The words for each
