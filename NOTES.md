@@ -1,7 +1,13 @@
 # Notes
 
 ## Open questions
-None.
+- What should `advise` say when the fixed load alone fails the load test? The ticket for `fixed_kg`
+  has loads advised for the same trips as before, but there any loads would break rule 10 or 13. So
+  none are advised, and the line is "No load passes the load test: even with only the fixed load,
+  the trip is overloaded." Is that the wording you want?
+- Should the license advice still offer another trailer, or leaving the trailer behind, when the
+  trailer has a fixed load? It does, since rules 12 and 14 say that it can't change. So rule 13 is
+  taken to be about the loads advised.
 
 ## Rules that must always hold
 1. A weight limit is exact to the kilogram, and its boundary is included or excluded as the table
@@ -21,12 +27,17 @@ None.
 10. If I follow any listed way, and carry any loads advised, `check` says allowed, unless I was told
     that no load passes.
 11. No less would do: every way is listed or has an easier one listed, and no loading that passes
-    leaves less behind.
+    and keeps the fixed load in place leaves less behind.
 12. My loads never change the license advice, and my license never changes the load advice.
+13. Advice never moves my fixed load, or leaves it behind.
+14. Marking load as fixed never changes a verdict, or the license advice.
+15. A trip with no fixed load gets the same answers as it did before there was `fixed_kg`.
 
 ## Other rules
 - A weight is a whole number of kilograms up to 1,000,000,000. An empty weight is from 1 kg to the
   permitted maximum. Seats go up to 65,535, and a minimum age up to 255.
+- `fixed_kg` is the part of a `load_kg` that has to stay where it is. It's from 0 to that load, is 0
+  if left out, and adds no weight. Anything else, even null, is bad input whose message names it.
 - A plate or a towing limit includes its boundary. The vehicle and the trailer are weighed apart,
   so nose weight and axle limits play no part. The train limit applies only with a trailer.
 - With no trailer, `trailer_max` is 0 and `combined_max` is the vehicle's permitted maximum.
@@ -53,6 +64,8 @@ None.
 - For the license test, pairs vary the permitted maximums, the vehicle's empty weight, the seats,
   the trip's day, an issue date or a circumstance. For the load test, they vary a load, a towing
   limit or the brakes. They never add or remove a trailer, a train limit, a category or a code.
+- A pair may take a load down to its fixed part, and never below, since that isn't a valid trip. The
+  fixed part is never varied, and `check` doesn't mention it.
 - An allowed trip gets pairs for both tests, and any other trip only for the tests that it fails.
   Each fact gives its nearest pair in each direction. Pairs with an allowed side come first, then
   weights before other facts, then the nearest.
@@ -76,5 +89,8 @@ None.
   passes the license test with nothing else changed, even if it's below this trailer's empty weight.
   Failing that, the advice is to leave the trailer behind, if the vehicle alone passes. Neither is a
   way, and neither says anything about the load test.
-- Load advice is for the trip's own vehicle and trailer. Load may move between them or stay behind.
-  It leaves as little behind as possible, and then keeps the vehicle's load nearest to what it was.
+- Load advice is for the trip's own vehicle and trailer. Load that isn't fixed may move between them
+  or stay behind. It leaves as little behind as possible, and then keeps the vehicle's load nearest
+  to what it was. Each figure is a whole load, with its fixed part.
+- If no load passes, the advice blames the trailer if it's too heavy even when both are empty, and
+  otherwise the fixed load.
