@@ -1,4 +1,4 @@
-import ./samples { classroom, classroom_rules, day, line, trailer, trip_of, van }
+import ./samples { classroom, classroom_rules, day, horse_trip, line, trailer, trip_of, van }
 import ./trip { Trailer, Vehicle }
 
 fn explained(trip: Trip) -> Text { explain(classroom(), trip).join("\n") }
@@ -177,4 +177,24 @@ test "two rights that differ only in a code that the trip obeys aren't explained
   book = Rulebook.parse(classroom_rules.replace(`{"category": "C1E"`, grants))
   lines = explain(book, trip_of([line("B", "1990-01-01")], van(8000)))
   expect lines.count(text => text.starts_with("  BE (kept with B")) == 1
+}
+
+test "a fixed load adds no weight, and isn't mentioned" {
+  expect explained(horse_trip(3550)) == """
+    Verdict: overloaded
+
+    License test, by permitted maximums: passed
+      BE covers it:
+        ok  the driver must be at least 17: 25
+        ok  the vehicle's permitted maximum must be at most 3,500 kg: 2,400 kg
+        ok  the number of passenger seats must be at most 8: 4
+        ok  the trailer's permitted maximum must be at most 3,500 kg: 1,800 kg
+      Categories that fit this combination: B96, BE, BE-old
+
+    Load test, by actual weights: failed
+      ok  the loaded vehicle must be within its permitted maximum of 2,400 kg: 2,070 kg
+      ok  the loaded trailer must be within its permitted maximum of 1,800 kg: 1,550 kg
+      ok  the loaded trailer must be within the vehicle's towing limit of 2,000 kg: 1,550 kg
+      NO  the two together must be within the vehicle's train limit of 3,550 kg: 3,620 kg
+    """
 }

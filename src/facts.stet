@@ -77,7 +77,9 @@ pub fn Fact.extremes(self, book: Rulebook, trip: Trip) -> (Int, Int) {
       (last_issue.day_number(), Date { year: 9999, month: 12, day: 31 }.day_number())
     }
     :issued(line) => (earliest_issue(book, trip.driver, line).day_number(), trip.date.day_number())
-    :vehicle_load | :trailer_load | :tows_braked | :tows_unbraked | :train_max => (0, max_weight)
+    :vehicle_load => (trip.vehicle.fixed_kg, max_weight)
+    :trailer_load => (trip.trailer?.fixed_kg else absent(), max_weight)
+    :tows_braked | :tows_unbraked | :train_max => (0, max_weight)
     :circumstance(_) | :trailer_brakes => (0, 1)
   }
 }
@@ -141,7 +143,8 @@ spec fn drivers_agree_except_in(fact: Fact, a: Driver, b: Driver) -> Bool {
 }
 
 spec fn vehicles_agree_except_in(fact: Fact, a: Vehicle, b: Vehicle) -> Bool {
-  (fact is :vehicle_max or a.max_kg == b.max_kg)
+  a.fixed_kg == b.fixed_kg
+    and (fact is :vehicle_max or a.max_kg == b.max_kg)
     and (fact is :vehicle_empty or a.empty_kg == b.empty_kg)
     and (fact is :vehicle_load or a.load_kg == b.load_kg)
     and (fact is :passenger_seats or a.passenger_seats == b.passenger_seats)
@@ -153,6 +156,7 @@ spec fn vehicles_agree_except_in(fact: Fact, a: Vehicle, b: Vehicle) -> Bool {
 spec fn trailers_agree_except_in(fact: Fact, one: Trailer?, other: Trailer?) -> Bool {
   (some(a), some(b)) = (one, other) else return one is none and other is none
   a.empty_kg == b.empty_kg
+    and a.fixed_kg == b.fixed_kg
     and (fact is :trailer_max or a.max_kg == b.max_kg)
     and (fact is :trailer_load or a.load_kg == b.load_kg)
     and (fact is :trailer_brakes or a.has_brakes == b.has_brakes)

@@ -1,5 +1,5 @@
 import ./facts { facts_of }
-import ./samples { car_rules, classroom, line, trailer, trip_by, trip_of, van }
+import ./samples { car_rules, classroom, horse_trip, line, trailer, trip_by, trip_of, van }
 import ./trip { Trailer, Vehicle, max_weight }
 
 fn taught(trip: Trip) -> Text { lesson(classroom(), trip).join("\n") }
@@ -141,4 +141,28 @@ test "leaving out the train limit isn't a change to a towing limit" {
   unlimited = Trip { ..trip, vehicle: Vehicle { ..vehicle, train_max_kg: none } }
   expect not decide(classroom(), unlimited).verdict.is_overloaded
   expect lesson(classroom(), trip) == [no_license_pair, no_load_pair]
+}
+
+test "a pair may take a load down to its fixed part, and no further" {
+  var trip = horse_trip(3550)
+  trip.vehicle.fixed_kg = 250
+  expect taught(trip) == """
+    1. Change only the vehicle's load (now 320 kg):
+           250 kg  allowed
+           251 kg  overloaded
+       On any license, the two together must be within the vehicle's train limit.
+
+    2. Change only the vehicle's train limit (now 3,550 kg):
+         3,620 kg  allowed
+         3,619 kg  overloaded
+       On any license, the two together must be within the vehicle's train limit.
+    """
+
+  trip.vehicle.fixed_kg = 251
+  expect teaching_pairs(classroom(), trip).map(pair => pair.fact) == [:train_max]
+}
+
+test "there is no pair if only taking off fixed load would pass" {
+  vehicle = Vehicle { ..van(3500), load_kg: 1600, fixed_kg: 1501 }
+  expect taught(trip_of([line("B")], vehicle)) == no_load_pair
 }

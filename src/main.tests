@@ -89,6 +89,16 @@ test "bad input gets a message that says where, and no verdict" with scenarios {
   })
 }
 
+test "every command refuses a fixed load that is more than the load" with scenarios {
+  with_tool(() => {
+    write_file("trip", horsebox.replace(`"load_kg": 0`, `"load_kg": 550, "fixed_kg": 551`))
+    for command in ["check", "pairs", "advise"] {
+      expect run_command("{command} rules trip")
+        == refused("trip: trailer: fixed_kg must be from 0 to load_kg")
+    }
+  })
+}
+
 test "a name in the rules can't control the terminal" with scenarios {
   with_tool(() => {
     write_file("rules", classroom_rules.replace("BE-old", `BE\u001b[2J`))

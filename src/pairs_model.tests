@@ -9,7 +9,10 @@ import ./pairs { Pair, teaching_pairs }
 import ./rights { Right }
 import ./rulebook { Rulebook }
 import ./trip { Kg, Trip }
-import ./worlds { circumstances, last_telling_day, last_telling_number, world, world_of_ages }
+import ./worlds {
+  circumstances, last_telling_day, last_telling_number, world, world_of_ages,
+  world_with_fixed_loads,
+}
 
 const license_weights: List<Fact> = [:vehicle_max, :trailer_max, :vehicle_empty]
 
@@ -51,7 +54,7 @@ fn stepped(trip: Trip, fact: Fact, step: Int) -> Trip? {
     :vehicle_max => next.vehicle.max_kg = try between(vehicle.empty_kg, vehicle.max_kg + step)
     :vehicle_empty =>
       next.vehicle.empty_kg = try between(1, vehicle.empty_kg + step, vehicle.max_kg)
-    :vehicle_load => next.vehicle.load_kg = try between(0, vehicle.load_kg + step)
+    :vehicle_load => next.vehicle.load_kg = try between(vehicle.fixed_kg, vehicle.load_kg + step)
     :passenger_seats =>
       next.vehicle.passenger_seats = u16(try between(0, Int(vehicle.passenger_seats) + step))
     :tows_braked => next.vehicle.tows_braked_kg = try between(0, vehicle.tows_braked_kg + step)
@@ -64,7 +67,7 @@ fn stepped(trip: Trip, fact: Fact, step: Int) -> Trip? {
     }
     :trailer_load => {
       edit towed = next.trailer else return none
-      towed.load_kg = try between(0, towed.load_kg + step)
+      towed.load_kg = try between(towed.fixed_kg, towed.load_kg + step)
     }
     :trailer_brakes => {
       edit towed = next.trailer else return none
@@ -180,6 +183,22 @@ test "the pairs are those that a walk finds, where a driver is old enough only a
   expect at_a_lapse > 20
 }
 
+test "the pairs are those that a walk finds, where loads are partly fixed" {
+  set_time_limit(120s)
+  var at_the_fixed_part = 0, with_fewer = 0
+  for seed in 0..600 {
+    (book, trip) = world_with_fixed_loads(seed)
+    pairs = checked_pairs(seed, book, trip)
+    with_fewer += Int(pairs.size < teaching_pairs(book, world(seed).1).size)
+    at_the_fixed_part += pairs.count(
+      pair => pair.fact == :vehicle_load
+        and 0 < trip.vehicle.fixed_kg == pair.within.trip.vehicle.load_kg
+    )
+  }
+
+  expect at_the_fixed_part > 5 and with_fewer > 20
+}
+
 // The words by which a student would take a fact to be named.
 table words_for(fact: Fact) -> Str {
   :vehicle_max or :trailer_max                 => "a permitted maximum"
@@ -214,7 +233,7 @@ test "each failed test with no pair has a line, and no change to a fact that it 
   set_time_limit(120s)
   var seen = Map<Text, Int>()
   for seed in 0..1000 {
-    for (book, trip) in [world(seed), world_of_ages(seed)] {
+    for (book, trip) in [world(seed), world_of_ages(seed), world_with_fixed_loads(seed)] {
       if not teaching_pairs(book, trip).is_empty() { continue }
       failed = ["license", "load"].filter(name => not passes_named(name, book, trip))
       lines = lesson(book, trip)

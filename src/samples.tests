@@ -47,6 +47,26 @@ pub fn trip_by(born: Str, take held: LicenseLine, max_kg: Kg) -> Trip {
   trip
 }
 
+// A car with 160 kg of people and 160 kg of luggage, and a horse in a horsebox. Together they weigh
+// 3,620 kg.
+pub fn horse_trip(train_max_kg: Kg) -> Trip {
+  car = Vehicle {
+    max_kg: 2400,
+    empty_kg: 1750,
+    load_kg: 320,
+    fixed_kg: 160,
+    passenger_seats: 4,
+    tows_braked_kg: 2000,
+    tows_unbraked_kg: 750,
+    train_max_kg,
+  }
+
+  horsebox = Trailer { max_kg: 1800, empty_kg: 1000, load_kg: 550, fixed_kg: 550, has_brakes: true }
+  var trip = trip_of([line("BE", "2020-01-01")], car, horsebox)
+  trip.driver.born = day("2001-05-20")
+  trip
+}
+
 // B is issued at 17, and used to come with C1.
 pub fn car_rules() -> Rulebook {
   Rulebook.parse("""

@@ -13,18 +13,24 @@ pub data Vehicle {
   max_kg: Kg,  // The permitted maximum, from the vehicle's plate.
   empty_kg: Kg,
   load_kg: Kg,             // All that it carries on this trip, including people.
+  fixed_kg: Kg = 0,        // The part of the load that has to stay where it is.
   passenger_seats: Seats,  // The driver's seat doesn't count.
   tows_braked_kg: Kg = 0,
   tows_unbraked_kg: Kg = 0,
   train_max_kg: Kg? = none,  // The most that it and a trailer may actually weigh together.
-} where 1 <= empty_kg <= max_kg, "empty_kg must be from 1 to max_kg"
+}
+  where 1 <= empty_kg <= max_kg, "empty_kg must be from 1 to max_kg",
+    fixed_kg <= load_kg, "fixed_kg must be from 0 to load_kg"
 
 pub data Trailer {
   max_kg: Kg,  // The permitted maximum, from the trailer's plate.
   empty_kg: Kg,
   load_kg: Kg,
+  fixed_kg: Kg = 0,  // The part of the load that has to stay where it is.
   has_brakes: Bool,
-} where 1 <= empty_kg <= max_kg, "empty_kg must be from 1 to max_kg"
+}
+  where 1 <= empty_kg <= max_kg, "empty_kg must be from 1 to max_kg",
+    fixed_kg <= load_kg, "fixed_kg must be from 0 to load_kg"
 
 // One line of a license, with the restriction codes that are printed beside it.
 pub data LicenseLine { category: Text, issued: Date, codes: List<Text> = [] }

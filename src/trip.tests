@@ -32,6 +32,20 @@ test "nothing weighs more empty than its permitted maximum" {
   expect refusal("2000", each("3501", "0")).contains("empty_kg must be from 1 to max_kg")
 }
 
+test "a fixed load is a whole number from 0 to its own load, and is 0 if left out" {
+  (part, next) = each(("vehicle", `"passenger_seats"`), ("trailer", `"has_brakes"`))
+  unloaded = `"load_kg": 0, ` + next
+  loaded = `"load_kg": 9, ` + next
+  expect refusal(unloaded, `"fixed_kg": ` + each("0", "9") + ", " + loaded) == "accepted"
+
+  bad = each("10", "-1", "4.5", "1000000001", "null", "true", `"9"`)
+  message = refusal(unloaded, `"fixed_kg": ` + bad + ", " + loaded)
+  expect message.contains(part) and message.contains("fixed_kg")
+
+  trip = Trip.parse(source.replace(unloaded, loaded))
+  expect trip.vehicle.fixed_kg == 0 and trip.trailer?.fixed_kg == 0
+}
+
 test "a missing load or a misspelled field is refused" {
   expect refusal(`"load_kg": 0, "has_brakes"`, `"has_brakes"`).contains("trailer.load_kg")
   expect refusal(`"trailer"`, `"trailor"`).contains("trailor")

@@ -20,6 +20,16 @@ pub fn world(seed: Int) -> (Rulebook, Trip) {
   (book, any_trip(edit rng))
 }
 
+// The same world, with any part of each load marked as fixed.
+pub fn world_with_fixed_loads(seed: Int) -> (Rulebook, Trip) {
+  var rng = random.new(u64(seed))
+  book = any_rulebook(edit rng)
+  var trip = any_trip(edit rng)
+  trip.vehicle.fixed_kg = rng.below(trip.vehicle.load_kg + 1)
+  if edit trip.trailer is some(towed) { towed.fixed_kg = rng.below(towed.load_kg + 1) }
+  (book, trip)
+}
+
 fn pick<T: Copy>(edit rng: Rng, choices: [T]) -> T { choices[rng.below(choices.size)] }
 
 fn few_of(edit rng: Rng, names: [Text]) -> List<Text> { names.filter(_ => rng.below(4) == 0) }
