@@ -2,7 +2,9 @@
 import ./decision { Verdict, decide, is_licensed }
 import ./easiest { are_easiest_ways, easiest_ways }
 import ./entitlement { Papers }
-import ./loading { Loading, best_loading, is_best_loading, no_load_passes }
+import ./loading {
+  Loading, best_loading, is_best_loading, no_load_passes, no_load_passes_with_fixed, passes_empty,
+}
 import ./other_trailers { TrailerAdvice, is_best_trailer_advice, trailer_advice }
 import ./rights { knows_license }
 import ./rulebook { Rulebook }
@@ -18,7 +20,10 @@ pub data Advice { verdict: Verdict, license: LicenseAdvice?, load: LoadAdvice? }
 pub data LicenseAdvice { ways: List<Way>, trailer: TrailerAdvice? }
 
 // This is for the trip's own vehicle and trailer.
-pub type LoadAdvice = carry(Loading) | no_load_passes
+pub type LoadAdvice =
+  | carry(Loading)
+  | no_load_passes        // The trailer is too heavy even when both are empty.
+  | fixed_load_too_heavy  // They would pass empty, but no load that has the fixed parts does.
 
 // Fails when `decide` does.
 pub fn advise(book: Rulebook, trip: Trip) -> Advice {
@@ -51,6 +56,8 @@ pub spec fn is_right_about_load(vehicle: Vehicle, trailer: Trailer?, advice: Loa
     some(:carry(loading)) =>
       not obeys_plates(vehicle, trailer) and is_best_loading(vehicle, trailer, loading)
     some(:no_load_passes) => no_load_passes(vehicle, trailer)
+    some(:fixed_load_too_heavy) =>
+      no_load_passes_with_fixed(vehicle, trailer) and not no_load_passes(vehicle, trailer)
   }
 }
 
@@ -68,5 +75,6 @@ fn license_advice(book: Rulebook, papers: Papers) -> LicenseAdvice {
 }
 
 fn load_advice(vehicle: Vehicle, trailer: Trailer?) -> LoadAdvice {
-  :carry(best_loading(vehicle, trailer) else return :no_load_passes)
+  if best_loading(vehicle, trailer) is some(loading) { return :carry(loading) }
+  if passes_empty(vehicle, trailer) { :fixed_load_too_heavy } else { :no_load_passes }
 }

@@ -2,7 +2,7 @@ import ./easiest { followed }
 import ./loading { loaded }
 import ./model { model_verdict }
 import ./samples { classroom, day, line, trailer, trip_of, van }
-import ./worlds { world, world_of_learners }
+import ./worlds { world, world_of_learners, world_with_fixed_loads }
 
 test "an allowed trip gets no advice" {
   expect advise(classroom(), trip_of([line("B")], van(3500)))
@@ -50,10 +50,10 @@ test "ways go by day, then those without a category first, then by their text's 
 test "following any way, with the loads advised, is allowed unless no load passes" {
   var with_both = 0
   for seed in 0..3000 {
-    for (book, trip) in [world(seed), world_of_learners(seed)] {
+    for (book, trip) in [world(seed), world_of_learners(seed), world_with_fixed_loads(seed)] {
       advice = advise(book, trip)
       expect advice.verdict == model_verdict(book, trip)
-      if advice.load is some(:no_load_passes) { continue }
+      if advice.load is some(:no_load_passes | :fixed_load_too_heavy) { continue }
 
       reloaded = if advice.load is some(:carry(loading)) { loaded(trip, loading) } else { trip }
       ways = advice.license?.ways else [Way { date: trip.date }]

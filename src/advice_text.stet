@@ -1,6 +1,7 @@
 // Words advice for a student.
 import time { Date }
 import ./advice { Advice, LicenseAdvice, LoadAdvice }
+import ./loading { Loading }
 import ./other_trailers { TrailerAdvice }
 import ./wording
 
@@ -41,9 +42,16 @@ fn trailer_words(advice: TrailerAdvice) -> Text {
 }
 
 fn load_line(advice: LoadAdvice) -> Text {
-  :carry(loading) = advice
-    else return "No load passes the load test: even empty, this trailer is too heavy for this vehicle."
+  match advice {
+    :carry(loading) => carry_line(loading)
+    :no_load_passes =>
+      "No load passes the load test: even empty, this trailer is too heavy for this vehicle."
+    :fixed_load_too_heavy =>
+      "No load passes the load test: even with only the fixed load, the trip is overloaded."
+  }
+}
 
+fn carry_line(loading: Loading) -> Text {
   var loads = "{wording.kg(loading.vehicle_kg)} in the vehicle"
   if loading.trailer_kg is some(kg) { loads.add(" and {wording.kg(kg)} on the trailer") }
   "To pass the load test, carry {loads}, leaving {wording.kg(loading.left_behind_kg)} behind."

@@ -1,6 +1,6 @@
 import ./advice { advise }
 import ./rulebook { Rulebook }
-import ./samples { classroom, line, trip_by }
+import ./samples { classroom, horse_trip, line, trip_by }
 import ./trip { Kg, Trailer, Trip, Vehicle }
 
 fn advised(trip: Trip, book: Rulebook = classroom()) -> Text {
@@ -145,4 +145,56 @@ test "a way may wait for an earlier age's period, and the trailer may have to st
       - wait until 2027-06-01, get T
       - leave the trailer behind
     """
+}
+
+fn overloaded(advice: Str) -> Text { "Verdict: overloaded\n\n{advice}" }
+
+test "the luggage stays behind, and not a part of the horse" {
+  expect advised(horse_trip(3550)) == overloaded(
+    "To pass the load test, carry 250 kg in the vehicle and 550 kg on the trailer, leaving 70 kg behind."
+  )
+}
+
+test "what isn't fixed comes off the trailer first, and then out of the vehicle" {
+  with_hay = Trailer { ..braked(1800, 1000, 700), fixed_kg: 550 }
+  expect advised(Trip { ..horse_trip(3700), trailer: with_hay }) == overloaded(
+    "To pass the load test, carry 320 kg in the vehicle and 630 kg on the trailer, leaving 70 kg behind."
+  )
+  expect advised(Trip { ..horse_trip(3460), trailer: with_hay }) == overloaded(
+    "To pass the load test, carry 160 kg in the vehicle and 550 kg on the trailer, leaving 310 kg behind."
+  )
+}
+
+test "load may join the horse, and the license's section is as it would be without one" {
+  var trip = horse_trip(4400)
+  trip.driver.license = [line("B", "2019-09-02")]
+  trip.vehicle = Vehicle { ..trip.vehicle, load_kg: 950, fixed_kg: 650 }
+  expect advised(trip) == """
+    Verdict: not covered by the license, and overloaded
+
+    Unloading won't pass the license test. Any one of these will:
+      - get B96
+      - tow another trailer, with a permitted maximum of 1,100 kg
+
+    To pass the load test, carry 650 kg in the vehicle and 800 kg on the trailer, leaving 50 kg behind.
+    """
+}
+
+test "the figure for a vehicle alone includes its fixed load" {
+  var trip = student("B", 2400, 1750, 700)
+  trip.vehicle = Vehicle { ..trip.vehicle, fixed_kg: 400, passenger_seats: 4, tows_braked_kg: 2000 }
+  expect advised(trip)
+    == overloaded("To pass the load test, carry 650 kg in the vehicle, leaving 50 kg behind.")
+}
+
+test "if no load passes, the fixed load is blamed unless the empty trailer is too heavy" {
+  fixed = "No load passes the load test: even with only the fixed load, the trip is overloaded."
+  expect advised(horse_trip(each(3459, 2750))) == overloaded(fixed)
+  expect advised(horse_trip(2749)) == overloaded(
+    "No load passes the load test: even empty, this trailer is too heavy for this vehicle."
+  )
+
+  var alone = student("B", 2400, 1750, 700)
+  alone.vehicle.fixed_kg = 651
+  expect advised(alone) == overloaded(fixed)
 }
