@@ -1,4 +1,5 @@
 import ./easiest { followed }
+import ./explanation { explain }
 import ./loading { loaded }
 import ./model { model_verdict }
 import ./samples { classroom, day, line, trailer, trip_of, van }
@@ -84,4 +85,15 @@ test "loads never change the license advice, nor a license the load advice" (
   expect advise(book, loaded(trip, loading)).license == advice.license
   expect advise(other_book, Trip { ..other, vehicle: trip.vehicle, trailer: trip.trailer }).load
     == advice.load
+}
+
+test "marking load as fixed changes no explanation, no verdict and no license advice" {
+  for seed in 0..1000 {
+    (book, loose) = world(seed)
+    (_, marked) = world_with_fixed_loads(seed)
+    expect (seed, explain(book, marked)) == (seed, explain(book, loose))
+
+    advice = advise(book, marked)
+    expect (seed, advice) == (seed, Advice { ..advise(book, loose), load: advice.load })
+  }
 }

@@ -1,4 +1,4 @@
-// What a student can rely on in advice. Each law compares two calls. There's no code here.
+// What a student can rely on in advice. There's no code here.
 import ./advice { Advice, advise, is_right_about_license, is_right_about_load }
 import ./decision { covers, decide, differ_only_in_loads, is_licensed }
 import ./entitlement { Papers }
@@ -77,4 +77,41 @@ pub proof fn licenses_never_change_the_load_advice(
   claim if advise(book, a) returns one {
     if advise(other_book, b) returns other { one.load == other.load }
   }
+}
+
+// Each figure has the fixed load in it, and no more is left behind than was loose.
+pub proof fn fixed_load_stays_where_it_is(book: Rulebook, trip: Trip) {
+  claim if advise(book, trip) returns advice {
+    if advice.load is some(:carry(loading)) {
+      loading.vehicle_kg >= trip.vehicle.fixed_kg
+        and (loading.trailer_kg else 0) >= (trip.trailer?.fixed_kg else 0)
+        and loading.left_behind_kg <= loose_kg(trip)
+    }
+  }
+}
+
+spec fn loose_kg(trip: Trip) -> Int {
+  in_vehicle = trip.vehicle.load_kg - trip.vehicle.fixed_kg
+  towed = trip.trailer else return in_vehicle
+  in_vehicle + towed.load_kg - towed.fixed_kg
+}
+
+// The two trips have the same loads, and may mark different parts of them as fixed.
+pub proof fn fixing_load_changes_no_verdict_or_license_advice(book: Rulebook, a: Trip, b: Trip) {
+  require differ_only_in_loads(a, b)
+  require a.vehicle.load_kg == b.vehicle.load_kg, a.trailer?.load_kg == b.trailer?.load_kg
+
+  claim if decide(book, a) returns one {
+    if decide(book, b) returns other { one.verdict == other.verdict }
+  }
+
+  claim if advise(book, a) returns one {
+    if advise(book, b) returns other { one.license == other.license }
+  }
+}
+
+pub proof fn only_a_fixed_load_is_blamed(book: Rulebook, trip: Trip) {
+  require trip.vehicle.fixed_kg == 0, (trip.trailer?.fixed_kg else 0) == 0
+
+  claim if advise(book, trip) returns advice { advice.load is not some(:fixed_load_too_heavy) }
 }

@@ -122,13 +122,16 @@ fn license_test(book: Rulebook, trip: Trip) -> (Bool, Entitlement)? {
   (decision.verdict.is_covered, decision.entitlement)
 }
 
+// That includes how much of each load is fixed.
 pub spec fn differ_only_in_loads(a: Trip, b: Trip) -> Bool {
   a.date == b.date
     and a.driver == b.driver
     and identical(a.circumstances, b.circumstances)
-    and a.vehicle == Vehicle { ..b.vehicle, load_kg: a.vehicle.load_kg }
+    and a.vehicle
+      == Vehicle { ..b.vehicle, load_kg: a.vehicle.load_kg, fixed_kg: a.vehicle.fixed_kg }
     and match (a.trailer, b.trailer) {
-      (some(one), some(other)) => one == Trailer { ..other, load_kg: one.load_kg }
+      (some(one), some(other)) => one
+        == Trailer { ..other, load_kg: one.load_kg, fixed_kg: one.fixed_kg }
       (none, none) => true
       else => false
     }
