@@ -46,7 +46,36 @@ code=0
   - wait until 0244-01-01, get K500' ]
 grep -qF 'carry 999,999,499 kg in the vehicle, leaving 501 kg behind.' out
 
-# The same, with 1,000 earlier ages for one category: 18 in each even year, and 20 in each odd one.
+# The heaviest loads, with all that the plates allow marked as fixed, and then a kilogram more.
+write_fixed_trip() {
+  cat > trip.json <<END
+{
+  "date": "0100-01-01",
+  "driver": {"born": "0000-01-01", "license": []},
+  "vehicle": {"max_kg": $top, "empty_kg": 1, "load_kg": $top, "fixed_kg": $((top - 1)),
+    "passenger_seats": 2, "tows_braked_kg": $top},
+  "trailer": {"max_kg": $top, "empty_kg": 1, "load_kg": $top, "fixed_kg": $1, "has_brakes": true}
+}
+END
+}
+
+write_fixed_trip $((top - 1))
+code=0
+"$PROGRAM" advise rules.json trip.json > out || code=$?
+[ $code = 1 ]
+grep -qF '999,999,999 kg in the vehicle and 999,999,999 kg on the trailer, leaving 2 kg' out
+
+write_fixed_trip $top
+code=0
+"$PROGRAM" advise rules.json trip.json > out || code=$?
+[ $code = 1 ]
+grep -qF 'No load passes the load test: even with only the fixed load' out
+
+"$PROGRAM" pairs rules.json trip.json > out
+grep -qF 'There is no teaching pair for the load test' out
+
+# A large rulebook again, with 1,000 earlier ages for one category: 18 in each even year, and 20 in
+# each odd one.
 {
   printf '{"categories": {"C": {"min_age": 21, "vehicle": ["vehicle_max <= 1000"]},'
   printf '"C-old": {"min_age": 21, "vehicle": []}}, "older_rules": ['
