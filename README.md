@@ -40,7 +40,7 @@ the second is a trip. The sample rules are for a classroom, and aren't any count
 `advise` has a section for each failed test. For the license test it lists the easiest *ways*, which
 keep the vehicle and trailer, and may wait, get one category and add circumstances. A line about a
 lighter trailer, or none, may follow them. For the load test it says what to carry where, with the
-trip's own trailer. NOTES.md has the exact rules.
+trip's own trailer, and with any fixed load where it is. NOTES.md has the exact rules.
 
 `check` and `advise` exit with 0 if the trip is allowed, and 1 if it isn't. All three exit with 2
 for bad input, which includes a misspelled field, and a category or a code that the rules don't
@@ -92,6 +92,10 @@ something actually weighs is its `empty_kg` plus its `load_kg`, people included.
 - `circumstances`, such as `["automatic gearbox"]`, for the codes that need them.
 - The vehicle's `tows_braked_kg` and `tows_unbraked_kg`. Without them it may tow nothing.
 - Its `train_max_kg`, the most that it and a trailer may actually weigh together.
+- `fixed_kg`, on the vehicle or the trailer: the part of its `load_kg` that has to stay where it is,
+  such as people or an animal. It's a whole number from 0 to that `load_kg`, and 0 if left out. It
+  adds no weight. The loads that `advise` gives include it, and `pairs` never takes a load below it.
+  If the fixed load alone is too heavy, `advise` says so, and gives no loads.
 
 ## Using the library
 
@@ -120,9 +124,9 @@ fn main() {
 ```
 
 Each example in a pair is a whole `Trip`. `advise` returns an `Advice`, whose `license` and `load`
-are none for a test that the trip passes. `explanation.explain`, `lessons.lesson` and
-`advice_text.advice_lines` return the lines that the three commands print. The library reads no
-files and no clock.
+are none for a test that the trip passes. Otherwise `load` is `carry`, `no_load_passes` (even empty)
+or `fixed_load_too_heavy`. `explanation.explain`, `lessons.lesson` and `advice_text.advice_lines`
+return the lines that the three commands print. The library reads no files and no clock.
 
 ## What is proved
 
@@ -148,7 +152,7 @@ They're about the values that the library gives, and stop short of the printed t
 - `Rulebook.new`, `decide`, `teaching_pairs` and `advise` refuse their input exactly when it has a
   category or a code that the rules don't define.
 - The two examples of a pair are the given trip but for one fact, in which they're exactly one
-  kilogram, seat or day apart, or a yes against a no.
+  kilogram, seat or day apart, or a yes against a no. Both have the trip's fixed loads.
 - They get different verdicts, and only one meets the limit that the pair names. If it names a
   right, the driver has it, and it covers just that example. The search gets this by judging both
   examples of each candidate on every call, and keeping only those that differ.
@@ -160,15 +164,19 @@ They're about the values that the library gives, and stop short of the printed t
   explanations pass these reasons on unchanged is only tested.
 - Advice has the same verdict as `decide`, and a part for just the tests that the trip fails.
 - A trip that follows any listed way, and carries any loads advised, is allowed, unless the advice
-  is that no load passes. A way never goes back in time, or gets a category that is closed or that
-  the driver is too young for on its day.
+  is that no load passes, empty or with the fixed load. A way never goes back in time, or gets a
+  category that is closed or that the driver is too young for on its day.
 - Every way is listed or has an easier one listed, so none is listed only if there is none. No
   listed way has an easier one, and none is listed twice.
 - The other trailer's permitted maximum is the greatest lower one that passes the license test.
   If none from 1 kg up does, the advice is to leave the trailer behind exactly when that passes.
-- The loads advised pass the load test, and with what's left behind they add up to the trip's. No
-  loading that passes leaves less behind, or as little with the vehicle's load nearer to what it
-  was. If the advice is that no load passes, none does.
+- The loads advised pass the load test, and with what's left behind they add up to the trip's. Each
+  is at least its fixed load, and no more is left behind than wasn't fixed. No loading that passes
+  and keeps the fixed loads in place leaves less behind, or as little with the vehicle's load nearer
+  to what it was.
+- If the advice is that no load passes even empty, none does. If it blames the fixed load, there is
+  one, no loading that keeps it in place passes, and some other loading would.
+- Marking load as fixed never changes the verdict or the license advice.
 - Changing a load never changes the license advice. The load advice depends only on the vehicle and
   the trailer.
 
@@ -182,6 +190,9 @@ They're about the values that the library gives, and stop short of the printed t
 - That the limit in a pair is one of those that its right sets, and is given with the right code
   and exceptions.
 - The order of the ways, and of a way's steps.
+- That marking load as fixed changes no explanation.
+- That a trip with no fixed load gets the answers that it got before there was `fixed_kg`. The
+  earlier tests and their random trips have none, and expect what they did.
 - That closing a category changes no explanation and no pair.
 - That valid input never makes the library crash or run forever.
 - Reading the files, limits included, and the command's exit codes.
@@ -191,5 +202,5 @@ They're about the values that the library gives, and stop short of the printed t
 ## What is checked at run time
 
 A trip or an older rule is checked when it's read or built, and so is each example of a pair: the
-ranges of weights, an empty weight within its permitted maximum, the order of birth, issue and trip,
-and a period that isn't empty.
+ranges of weights, an empty weight within its permitted maximum, a load of at least its fixed part,
+the order of birth, issue and trip, and a period that isn't empty.
