@@ -130,52 +130,60 @@ return the lines that the three commands print. The library reads no files and n
 
 ## What is proved
 
-These hold for every rulebook and trip, once they've been read, and for every call that returns.
-They're about the values that the library gives, and stop short of the printed text.
+These hold for every rulebook and trip, once they've been read, whenever the library gives an
+answer. They're about the values that it returns. Reading the files and wording the answers are only
+tested.
 
-- A limit changes its answer exactly at its boundary, which it includes or excludes as its
-  comparison says.
-- The categories that are said to fit a combination are exactly those whose definitions fit its
-  plates and seats.
-- Changing a load never changes the license test's outcome, the rights that cover the trip, or the
-  categories that fit it.
+**Verdicts**
+
+- A trip is allowed exactly when it's covered and not overloaded. An empty license allows nothing.
+- It's overloaded exactly when it breaks a plate or a towing limit.
+- It's covered exactly when one of the driver's rights permits all of it: the vehicle, the trailer,
+  the driver's age and every restriction code. A right from an older rule also needs a license line
+  that was issued in the rule's period, when the driver was old enough for it.
 - A driver's rights are exactly the categories on the license, those that older rules grant to
-  their holders, and all that those imply, through a chain of any length. None is given twice.
-- A trip is covered exactly when one of those rights permits all of it: the vehicle, the trailer,
-  the driver's age and every restriction code, and for an older rule, its period and the driver's
-  age on the day of issue.
-- Adding older rules never stops a trip from being covered. Striking out a rule never changes the
-  verdict, unless the driver holds its category, and it was issued in the rule's period when the
-  driver was old enough for it.
-- A trip is called overloaded exactly when it breaks a plate or a towing limit. It's allowed exactly
-  when it's covered and not overloaded, and so never with an empty license.
+  their holders, and all that those imply, through a chain of any length. A category that comes
+  from two lines, or from two older rules, counts as two rights. No right is given twice.
+- A limit is exact to the kilogram or seat, and includes or excludes its boundary as written.
+- The categories said to fit a combination are exactly those whose limits it meets.
+- Changing a load never changes whether a trip is covered, which rights cover it, or which
+  categories fit it.
+- Adding an older rule never stops a trip from being covered. Removing one can change the verdict
+  only for a driver who got its category in its period, and was old enough then.
+- Each reason why a right covers a trip is a true rule: any other trip that the right covers meets
+  it too, or meets an exception that is named with it. This is proved between two trips that both
+  have a trailer, or that both have none.
 - `Rulebook.new`, `decide`, `teaching_pairs` and `advise` refuse their input exactly when it has a
   category or a code that the rules don't define.
-- The two examples of a pair are the given trip but for one fact, in which they're exactly one
-  kilogram, seat or day apart, or a yes against a no. Both have the trip's fixed loads.
-- They get different verdicts, and only one meets the limit that the pair names. If it names a
-  right, the driver has it, and it covers just that example. The search gets this by judging both
-  examples of each candidate on every call, and keeping only those that differ.
-- A pair never moves an issue date back past the first day on which the driver was old enough for
-  that category, by the age that the license test uses. An example may still have a line that was
-  issued too young, but is never covered by what an older rule gives through that line.
-- The reasons why a right covers a trip are true rules: no other trip that it covers breaks one,
-  except by a trailer option that is named with it, or by having no trailer. That pairs and
-  explanations pass these reasons on unchanged is only tested.
+
+**Teaching pairs**
+
+- Both examples are the given trip with at most one fact changed, the same fact in each. They're
+  one kilogram, seat or day apart, or a yes against a no. `fixed_kg` is never changed.
+- They get different verdicts. The search checks this on every call, and drops any that don't.
+- Just one of them meets the limit that the pair names. If the pair names a right, the driver has
+  it, and it covers only that example.
+- An issue date is never moved back to before the driver was first old enough for that category.
+  An example may still have a line that was issued too young, but no older rule protects that line.
+
+**Advice**
+
 - Advice has the same verdict as `decide`, and a part for just the tests that the trip fails.
-- A trip that follows any listed way, and carries any loads advised, is allowed, unless the advice
-  is that no load passes, empty or with the fixed load. A way never goes back in time, or gets a
-  category that is closed or that the driver is too young for on its day.
-- Every way is listed or has an easier one listed, so none is listed only if there is none. No
-  listed way has an easier one, and none is listed twice.
-- The other trailer's permitted maximum is the greatest lower one that passes the license test.
-  If none from 1 kg up does, the advice is to leave the trailer behind exactly when that passes.
-- The loads advised pass the load test, and with what's left behind they add up to the trip's. Each
-  is at least its fixed load, and no more is left behind than wasn't fixed. No loading that passes
-  and keeps the fixed loads in place leaves less behind, or as little with the vehicle's load nearer
-  to what it was.
-- If the advice is that no load passes even empty, none does. If it blames the fixed load, there is
-  one, no loading that keeps it in place passes, and some other loading would.
+- If you follow any listed way, and carry any loads advised, the trip is allowed, unless you were
+  told that no load passes. Towing another trailer, or leaving it behind, doesn't count as a way.
+- A way never goes back in time. It never gets a closed category, or one that the driver is too
+  young for on that day.
+- The ways listed are exactly the easiest ones, each given once. If none is listed, there is none.
+- The other trailer has the greatest permitted maximum below yours that passes the license test. If
+  there is none, you're told to leave the trailer behind exactly when the vehicle alone passes it.
+  Both ignore loads: the other trailer may not carry yours, and the one left behind may have a
+  fixed load on it.
+- The loads advised pass the load test, and keep each fixed load where it is. With what's left
+  behind, they add up to the trip's loads.
+- No other such loading leaves less behind. Among those that leave as little, none keeps the
+  vehicle's load nearer to what it was.
+- If you're told that no load passes even empty, none does. If the fixed load is blamed, no loading
+  that keeps it in place passes, and one without it would.
 - Marking load as fixed never changes the verdict or the license advice.
 - Changing a load never changes the license advice. The load advice depends only on the vehicle and
   the trailer.
@@ -189,6 +197,8 @@ They're about the values that the library gives, and stop short of the printed t
   tries each of those facts a step at a time, on random rulebooks.
 - That the limit in a pair is one of those that its right sets, and is given with the right code
   and exceptions.
+- That an explanation gives all of a right's reasons, and that explanations and pairs pass those
+  reasons on unchanged.
 - The order of the ways, and of a way's steps.
 - That marking load as fixed changes no explanation.
 - That a trip with no fixed load gets the answers that it got before there was `fixed_kg`. The
