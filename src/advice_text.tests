@@ -1,6 +1,6 @@
 import ./advice { advise }
 import ./rulebook { Rulebook }
-import ./samples { classroom, horse_trip, line, trip_by }
+import ./samples { classroom, horse_trip, horsebox_trip, line, trip_by }
 import ./trip { Kg, Trailer, Trip, Vehicle }
 
 fn advised(trip: Trip, book: Rulebook = classroom()) -> Text {
@@ -43,6 +43,28 @@ test "getting a category again sheds its code, and the driver's code stays" {
     Unloading won't pass the license test. Any one of these will:
       - have "automatic gearbox", have "glasses"
       - get B, have "glasses"
+    """
+}
+
+test "a new category doesn't replace the glasses that a line of the license asks for" {
+  var trip = horsebox_trip()
+  trip.driver.license[0].codes = each(["01"], ["78", "01"])
+  expect advised(trip) == """
+    Verdict: not covered by the license
+
+    Unloading won't pass the license test. Any one of these will:
+      - get B96, have "glasses"
+    """
+}
+
+test "getting a category again doesn't shed a medical code" {
+  var trip = Trip { ..horsebox_trip(), trailer: none }
+  trip.driver.license[0].codes.push("01")
+  expect advised(trip) == """
+    Verdict: not covered by the license
+
+    Unloading won't pass the license test. Any one of these will:
+      - have "glasses"
     """
 }
 

@@ -1,4 +1,6 @@
-import ./samples { classroom, classroom_rules, day, horse_trip, line, trailer, trip_of, van }
+import ./samples {
+  classroom, classroom_rules, day, horse_trip, horsebox_trip, line, trailer, trip_of, van,
+}
 import ./trip { Trailer, Vehicle }
 
 fn explained(trip: Trip) -> Text { explain(classroom(), trip).join("\n") }
@@ -52,6 +54,25 @@ test "a refusal shows what each right lacks, and an older rule that would have c
 test "a restriction code is named with its meaning" {
   expect explained(trip_of([line("B", codes: ["78"])], van(3500)))
     .contains(`NO  by code 78 (automatics only), the trip must have "automatic gearbox": it hasn't`)
+}
+
+test "a medical code on one line is given as a reason on the others" {
+  var trip = Trip { ..horsebox_trip(), trailer: none }
+  trip.driver.license.push(line("C1", "2022-03-01", ["01"]))
+  expect explained(trip) == """
+    Verdict: not covered by the license
+
+    License test, by permitted maximums: failed
+      B doesn't cover it:
+        NO  by code 01 (eyesight correction), the trip must have "glasses": it hasn't
+      C1 doesn't cover it:
+        NO  the vehicle's permitted maximum must be over 3,500 kg: 2,400 kg
+        NO  by code 01 (eyesight correction), the trip must have "glasses": it hasn't
+      Categories that fit this combination: B, B96, BE, BE-old
+
+    Load test, by actual weights: passed
+      ok  the loaded vehicle must be within its permitted maximum of 2,400 kg: 1,950 kg
+    """
 }
 
 test "a limit between two weights shows both" {

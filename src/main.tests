@@ -1,8 +1,6 @@
 // These tests run the real main on a simulated machine.
 import server/scenarios { CommandResult, run_command, write_file }
-import ./samples { classroom, classroom_rules }
-
-const horsebox: [u8] = embed "../examples/horsebox.json"
+import ./samples { classroom, classroom_rules, horsebox }
 
 fn with_tool(scene: fn()) {
   scenarios.run(

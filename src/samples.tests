@@ -7,6 +7,11 @@ pub const classroom_rules: [u8] = embed "../examples/rules.json"
 
 pub fn classroom() -> Rulebook { Rulebook.parse(classroom_rules) }
 
+pub const horsebox: [u8] = embed "../examples/horsebox.json"
+
+// A holder of B, with a car of 2,400 kg and an empty, braked horsebox of 1,300 kg.
+pub fn horsebox_trip() -> Trip { Trip.parse(horsebox) }
+
 pub fn day(text: Str) -> Date { Date.read(text) else panic("a test names a real date") }
 
 pub fn line(category: Str, issued: Str = "2020-06-01", take codes: List<Text> = []) -> LicenseLine {
@@ -61,8 +66,8 @@ pub fn horse_trip(train_max_kg: Kg) -> Trip {
     train_max_kg,
   }
 
-  horsebox = Trailer { max_kg: 1800, empty_kg: 1000, load_kg: 550, fixed_kg: 550, has_brakes: true }
-  var trip = trip_of([line("BE", "2020-01-01")], car, horsebox)
+  towed = Trailer { max_kg: 1800, empty_kg: 1000, load_kg: 550, fixed_kg: 550, has_brakes: true }
+  var trip = trip_of([line("BE", "2020-01-01")], car, towed)
   trip.driver.born = day("2001-05-20")
   trip
 }
