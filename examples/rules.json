@@ -53,7 +53,7 @@
     }
   },
   "codes": {
-    "01": {"meaning": "eyesight correction", "needs": ["glasses"]},
+    "01": {"meaning": "eyesight correction", "needs": ["glasses"], "medical": true},
     "78": {"meaning": "automatics only", "needs": ["automatic gearbox"]},
     "101": {"meaning": "not for hire or reward", "needs": ["unpaid trip"]},
     "107": {"meaning": "not more than 8,250 kg", "limits": ["combined_max <= 8250"]}

@@ -1,7 +1,8 @@
 import ./easiest { followed }
 import ./explanation { explain }
+import ./lessons { lesson }
 import ./loading { loaded }
-import ./model { model_verdict }
+import ./model { medical_codes_on_lines, model_verdict }
 import ./samples { classroom, day, line, trailer, trip_of, van }
 import ./worlds { world, world_of_learners, world_with_fixed_loads }
 
@@ -96,4 +97,25 @@ test "marking load as fixed changes no explanation, no verdict and no license ad
     advice = advise(book, marked)
     expect (seed, advice) == (seed, Advice { ..advise(book, loose), load: advice.load })
   }
+}
+
+test "a medical code on a line gets the answers that it would on the driver, after the others" {
+  set_time_limit(120s)
+  var moved = 0
+  for seed in 0..1000 {
+    for (book, trip) in [world(seed), world_of_learners(seed)] {
+      medical = medical_codes_on_lines(book, trip)
+      if medical.is_empty() { continue }
+      var on_driver = copy trip
+      on_driver.driver.codes.append(medical)
+      for edit held in on_driver.driver.license { held.codes.retain(name => not medical.has(name)) }
+
+      expect (seed, explain(book, trip)) == (seed, explain(book, on_driver))
+      expect (seed, lesson(book, trip)) == (seed, lesson(book, on_driver))
+      expect (seed, advise(book, trip)) == (seed, advise(book, on_driver))
+      moved += 1
+    }
+  }
+
+  expect moved > 200
 }

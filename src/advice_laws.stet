@@ -1,7 +1,7 @@
 // What a student can rely on in advice. There's no code here.
 import ./advice { Advice, advise, is_right_about_license, is_right_about_load }
 import ./decision { covers, decide, differ_only_in_loads, is_licensed }
-import ./entitlement { Papers }
+import ./entitlement { Papers, obeys_medical_codes }
 import ./rights { Right }
 import ./rulebook { Rulebook }
 import ./towing { obeys_plates }
@@ -55,6 +55,17 @@ spec fn carries(advice: Advice, trip: Trip, after: Trip) -> Bool {
       (some(towed), some(load_kg)) => after.trailer == Trailer { ..towed, load_kg }
       else => after.trailer is none
     }
+}
+
+// Whatever category a listed way gets, it still obeys the medical codes on the license held now.
+pub proof fn no_way_sheds_a_medical_code(book: Rulebook, trip: Trip, way: Way, after: Papers) {
+  require is_followed(way, Papers.of(trip), after)
+
+  claim if advise(book, trip) returns advice {
+    if advice.license is some(license) and license.ways.has(way) {
+      obeys_medical_codes(book, trip.driver.license, after)
+    }
+  }
 }
 
 pub proof fn loads_never_change_the_license_advice(book: Rulebook, a: Trip, b: Trip) {

@@ -1,5 +1,5 @@
 // The library's main question: may this driver make this trip?
-import ./entitlement { Papers, Terms, permits, terms_of }
+import ./entitlement { Papers, Terms, obeys_medical_codes, permits, terms_of }
 import ./limits { Ratings }
 import ./rights { Right, is_given, knows_license }
 import ./rulebook { Rulebook, is_defined_for }
@@ -97,6 +97,11 @@ pub fn decide(book: Rulebook, trip: Trip) -> Decision {
   // No license makes an overloaded trip allowed, and none is allowed without a license.
   claim if succeeds and result.verdict is :allowed {
     towing.obeys_plates(trip.vehicle, trip.trailer) and not trip.driver.license.is_empty()
+  }
+
+  // No line of a license gets around a medical code on another.
+  claim if succeeds and result.verdict.is_covered {
+    obeys_medical_codes(book, trip.driver.license, Papers.of(trip))
   }
 
   entitlement = entitlement_of(book, Papers.of(trip))

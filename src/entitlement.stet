@@ -5,7 +5,7 @@ import ./issue_ages { IssueAges, are_ages_for, is_old_enough }
 import ./limits { Limit, Ratings }
 import ./rights { Right, is_given, knows_license, rights_of }
 import ./rulebook { Age, Rulebook, allows_trailer }
-import ./trip { Driver, Kg, Trip }
+import ./trip { Driver, Kg, LicenseLine, Trip }
 
 pub data Papers { date: Date, driver: Driver, ratings: Ratings, circumstances: Set<Text> }
 
@@ -259,6 +259,15 @@ pub spec fn meets_all(limits: [Limit], papers: Papers) -> Bool {
 spec fn obeys_code(book: Rulebook, name: Str, papers: Papers) -> Bool {
   code = book.codes.get(name) else return false
   meets_all(code.limits, papers) and (every need in code.needs { papers.circumstances.has(need) })
+}
+
+// The papers obey each medical code that is printed anywhere on this license.
+pub spec fn obeys_medical_codes(book: Rulebook, license: [LicenseLine], papers: Papers) -> Bool {
+  every line in license {
+    every name in line.codes {
+      if book.codes.get(name) is some(code) and code.medical { obeys_code(book, name, papers) }
+    }
+  }
 }
 
 pub fn Terms.are_met(self, papers: Papers) -> Bool {

@@ -72,7 +72,12 @@ fn category_covers(book: Rulebook, name: Str, older_age: u8?, trip: Trip, depth:
     and category.implies.any(implied => category_covers(book, implied, older_age, trip, depth - 1))
 }
 
+pub fn medical_codes_on_lines(book: Rulebook, trip: Trip) -> List<Text> {
+  trip.driver.license.flat_map(line => line.codes).filter(name => book.codes[name].medical)
+}
+
 pub fn is_covered(book: Rulebook, trip: Trip) -> Bool {
+  if not obeys_codes(book, medical_codes_on_lines(book, trip), trip) { return false }
   depth = book.categories.size
   for line in trip.driver.license {
     if not obeys_codes(book, trip.driver.codes + line.codes, trip) { continue }
@@ -163,6 +168,9 @@ test "a code never widens a license, and another line or an older rule never nar
 
   var restricted = copy trip, shorter = copy trip
   restricted.driver.license[0].codes.push("1")
+
+  // A line's medical codes do narrow the others, so they stay when it goes.
+  shorter.driver.codes.append(medical_codes_on_lines(book, trip))
   shorter.driver.license.truncate(1)
   todays_rules =
     Rulebook.new(rulebook.Definitions { categories: book.categories, codes: book.codes })

@@ -4,7 +4,7 @@
 import ./entitlement { Requirement }
 import ./facts { Fact }
 import ./lessons { lesson }
-import ./model { is_covered, is_overloaded, may_be_issued, model_verdict }
+import ./model { is_covered, is_overloaded, may_be_issued, medical_codes_on_lines, model_verdict }
 import ./pairs { Pair, teaching_pairs }
 import ./rights { Right }
 import ./rulebook { Rulebook }
@@ -255,7 +255,10 @@ test "each failed test with no pair has a line, and no change to a fact that it 
 // exceptions.
 fn is_set_for(book: Rulebook, trip: Trip, right: Right, asked: Requirement) -> Bool {
   if asked.code is some(name) {
-    codes = trip.driver.codes + trip.driver.license[right.line].codes + right.granted_codes
+    codes = trip.driver.codes
+      + medical_codes_on_lines(book, trip)
+      + trip.driver.license[right.line].codes
+      + right.granted_codes
     return codes.has(name) and asked.unless.is_empty() and match asked.condition {
       :limit(limit) => book.codes[name].limits.has(limit)
       :circumstance(need) => book.codes[name].needs.has(need)

@@ -19,6 +19,7 @@ pub data Code {
   meaning: Text,
   limits: List<Limit> = [],
   needs: List<Text> = [],  // Circumstances that the trip has to have.
+  medical: Bool = false,   // It's about the driver, whichever line of the license it's printed on.
 }
 
 pub data Grant { category: Text, codes: List<Text> = [] }

@@ -81,6 +81,7 @@ fn any_rulebook(edit rng: Rng) -> Rulebook {
       meaning: "a code",
       limits: any_limits(edit rng),
       needs: few_of(edit rng, circumstances),
+      medical: rng.below(3) == 0,
     }
   }
 
