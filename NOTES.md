@@ -32,6 +32,8 @@
 13. Advice never moves my fixed load, or leaves it behind.
 14. Marking load as fixed never changes a verdict, or the license advice.
 15. A trip with no fixed load gets the same answers as it did before there was `fixed_kg`.
+16. No other line, and no category that I'm advised to get, gets me around a medical code on my
+    license.
 
 ## Other rules
 - A weight is a whole number of kilograms up to 1,000,000,000. An empty weight is from 1 kg to the
@@ -50,6 +52,8 @@
 - The minimum age on a trip is that of the category used, unless the older rule that gives it sets
   its own. A driver of 19 who holds C (21) may drive what C1 (18) covers.
 - A line's codes restrict all that it implies or keeps, and a grant's codes all that it implies.
+- Medical codes from the lines come after the driver's own codes, in the license's order, and before
+  a line's other codes. Each code is given once.
 - Someone born on February 29 comes of age on March 1 in other years.
 - A trip dated before a category was issued is bad input, and so is an issue before the driver's
   birth. Licenses don't expire.
@@ -78,7 +82,8 @@
   add circumstances, and its steps are given in that order, the circumstances by character code.
 - The category that a way gets is one more license line, with no codes of its own. It's issued on
   the way's day, when the driver must be old enough for it, earlier ages included. It brings all
-  that `check` would give such a line, under the driver's codes. It may be one that is already held.
+  that `check` would give such a line, under the driver's codes and every line's medical codes. It
+  may be one that is already held.
 - A closed category is never the one to get. It may still be held, implied or kept.
 - A way is no harder than another if its day is no later, it adds no circumstance that the other
   doesn't, and it gets no category, the same one, or one that the other's implies through any chain.

@@ -59,6 +59,7 @@ define. They also exit with 2 if the answer can't be written.
 | | `closed`? | `true` if nobody can get it now, so it's never advised. It may still be held, implied or kept |
 | `codes`? | `meaning` | words for the explanation |
 | | `limits`?, `needs`? | more limits, and circumstances that the trip must have |
+| | `medical`? | `true` if it's about the driver, as eyesight is. On any license line, it counts as if it were written on the driver, so it restricts every line, even one that `advise` says to get. On an older rule's grant, it restricts only that grant |
 | `older_rules`? | `name`, `holders_of` | the category whose holders it protects |
 | | `issued_from`?, `issued_before` | the first day of its period, and the first day after it |
 | | `grants` | the categories that they keep, each with any `codes` |
@@ -88,7 +89,8 @@ See [examples/horsebox.json](examples/horsebox.json). `max_kg` is a permitted ma
 something actually weighs is its `empty_kg` plus its `load_kg`, people included. These are optional:
 
 - `trailer`.
-- `codes`, on a license line or on the driver, where they restrict every line.
+- `codes`, on a license line or on the driver, where they restrict every line. So does a medical
+  code, whichever line it's on.
 - `circumstances`, such as `["automatic gearbox"]`, for the codes that need them.
 - The vehicle's `tows_braked_kg` and `tows_unbraked_kg`. Without them it may tow nothing.
 - Its `train_max_kg`, the most that it and a trailer may actually weigh together.
@@ -141,6 +143,7 @@ tested.
 - It's covered exactly when one of the driver's rights permits all of it: the vehicle, the trailer,
   the driver's age and every restriction code. A right from an older rule also needs a license line
   that was issued in the rule's period, when the driver was old enough for it.
+- A covered trip obeys every medical code on the license, whichever line it's printed on.
 - A driver's rights are exactly the categories on the license, those that older rules grant to
   their holders, and all that those imply, through a chain of any length. A category that comes
   from two lines, or from two older rules, counts as two rights. No right is given twice.
@@ -173,6 +176,7 @@ tested.
   told that no load passes. Towing another trailer, or leaving it behind, doesn't count as a way.
 - A way never goes back in time. It never gets a closed category, or one that the driver is too
   young for on that day.
+- Every listed way obeys the medical codes on the license, whatever category it gets.
 - The ways listed are exactly the easiest ones, each given once. If none is listed, there is none.
 - The other trailer has the greatest permitted maximum below yours that passes the license test. If
   there is none, you're told to leave the trailer behind exactly when the vehicle alone passes it.
@@ -199,6 +203,7 @@ tested.
   and exceptions.
 - That an explanation gives all of a right's reasons, and that explanations and pairs pass those
   reasons on unchanged.
+- That a medical code on a line is explained and taught just as it would be on the driver.
 - The order of the ways, and of a way's steps.
 - That marking load as fixed changes no explanation.
 - That a trip with no fixed load gets the answers that it got before there was `fixed_kg`. The

@@ -1,5 +1,5 @@
 // What a student can rely on in advice. There's no code here.
-import ./advice { Advice, advise, is_right_about_license, is_right_about_load }
+import ./advice { Advice, LicenseAdvice, advise, is_right_about_license, is_right_about_load }
 import ./decision { covers, decide, differ_only_in_loads, is_licensed }
 import ./entitlement { Papers, obeys_medical_codes }
 import ./rights { Right }
@@ -66,6 +66,14 @@ pub proof fn no_way_sheds_a_medical_code(book: Rulebook, trip: Trip, way: Way, a
       obeys_medical_codes(book, trip.driver.license, after)
     }
   }
+
+  prove every advice: LicenseAdvice {
+    if is_right_about_license(book, Papers.of(trip), advice) and advice.ways.has(way) {
+      is_licensed(book, after)
+    }
+  }
+
+  prove if is_licensed(book, after) { obeys_medical_codes(book, trip.driver.license, after) }
 }
 
 pub proof fn loads_never_change_the_license_advice(book: Rulebook, a: Trip, b: Trip) {

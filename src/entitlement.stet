@@ -3,7 +3,7 @@
 import time { Date }
 import ./issue_ages { IssueAges, are_ages_for, is_old_enough }
 import ./limits { Limit, Ratings }
-import ./rights { Right, is_given, knows_license, rights_of }
+import ./rights { Right, driver_codes, is_given, is_on_driver, knows_license, rights_of }
 import ./rulebook { Age, Rulebook, allows_trailer }
 import ./trip { Driver, Kg, LicenseLine, Trip }
 
@@ -93,7 +93,8 @@ pub fn terms_of(book: Rulebook, driver: Driver) -> List<Terms> {
 
   rights = rights_of(book, driver)
   ages = driver.license.map(held => IssueAges.of(book, held.category))
-  rights.map(right => Terms.of(book, driver, right, ages[right.line]))
+  on_driver = driver_codes(book, driver)
+  rights.map(right => Terms.of(book, driver, right, ages[right.line], on_driver))
 }
 
 // The terms are met exactly when their right permits a trip by this driver, whenever the license's
@@ -134,9 +135,16 @@ spec fn differ_only_in_issue_dates(a: Driver, b: Driver) -> Bool {
 }
 
 // The right has to be one that `rights_of` gave for this rulebook and driver.
-fn Terms.of(book: Rulebook, driver: Driver, take right: Right, ages: IssueAges) -> Terms {
+fn Terms.of(
+  book: Rulebook,
+  driver: Driver,
+  take right: Right,
+  ages: IssueAges,
+  on_driver: [Text],
+) -> Terms {
   require right.line < driver.license.size
   proved require are_ages_for(ages, book, driver.license[right.line].category)
+  proved require every name: Text { on_driver.has(name) == is_on_driver(book, driver, name) }
 
   claim result.right == old right
   claim are_true_terms(book, driver, result)
@@ -144,7 +152,7 @@ fn Terms.of(book: Rulebook, driver: Driver, take right: Right, ages: IssueAges) 
   category = book.categories[right.category]
   requirements = time_requirements(book, right, category.min_age, ages)
     + limit_requirements(category.vehicle, none)
-    + code_requirements(book, right.codes(driver))
+    + code_requirements(book, right.codes(driver.license, on_driver))
   Terms { right, requirements, trailers: category.trailers }
 }
 
@@ -232,7 +240,9 @@ pub spec fn permits(book: Rulebook, right: Right, papers: Papers) -> Bool {
     and meets_all(category.vehicle, papers)
     and (papers.ratings.trailer_max_kg is none
       or any option in category.trailers { meets_all(option, papers) })
-    and (every name in papers.driver.codes { obeys_code(book, name, papers) })
+    and (every name: Text {
+      if is_on_driver(book, papers.driver, name) { obeys_code(book, name, papers) }
+    })
     and (every name in line.codes { obeys_code(book, name, papers) })
     and (every name in right.granted_codes { obeys_code(book, name, papers) })
 }

@@ -156,7 +156,7 @@ fn checked_pairs(seed: Int, book: Rulebook, trip: Trip) -> List<Pair> {
 test "the pairs are exactly those that a walk finds, in order, with the model's verdicts" {
   set_time_limit(120s)
   var seen = Set<Fact>()
-  for seed in 0..1000 {
+  for seed in 0..1600 {
     (book, trip) = world(seed)
     for pair in checked_pairs(seed, book, trip) { seen.add(pair.fact) }
   }

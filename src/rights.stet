@@ -1,7 +1,7 @@
 // The rights that a license gives: what is printed on it, what older rules add, and all that
 // those imply.
 import ./rulebook { Grant, Rulebook, check_codes, comes_with }
-import ./trip { Driver }
+import ./trip { Driver, LicenseLine }
 
 // One way for a driver to have a category. The dates aren't looked at yet, so that an explanation
 // can name an older rule that the driver just missed.
@@ -124,19 +124,30 @@ fn with_implied_rights(book: Rulebook, first: Right) -> List<Right> {
   book.with_implied(first.category).map(category => Right { ..first, category })
 }
 
+// Returns the codes that restrict every line: the driver's own, and then each line's medical ones.
+pub fn driver_codes(book: Rulebook, driver: Driver) -> List<Text> {
+  claim every name: Text { result.has(name) == is_on_driver(book, driver, name) }
+
+  medical = driver.license.flat_map(line => line.codes.filter(name => book.is_medical(name)))
+  Set.of(driver.codes + medical).keys()
+}
+
+// The code is written on the driver, or counts as if it were.
+pub spec fn is_on_driver(book: Rulebook, driver: Driver, name: Str) -> Bool {
+  driver.codes.has(name)
+    or (book.is_medical(name) and any line in driver.license { line.codes.has(name) })
+}
+
 // A code follows a category into all that it implies or keeps, so there's no way around it.
-pub fn Right.codes(self, driver: Driver) -> List<Text> {
+// `on_driver` is what `driver_codes` gives.
+pub fn Right.codes(self, license: [LicenseLine], on_driver: [Text]) -> List<Text> {
   claim every name: Text {
     result.has(name)
-      == (driver.codes.has(name)
-        or driver.license[@line].codes.has(name)
-        or @granted_codes.has(name))
+      == (on_driver.has(name) or license[@line].codes.has(name) or @granted_codes.has(name))
   }
 
   var codes = List<Text>()
-  for name in driver.codes + driver.license[@line].codes + @granted_codes {
-    codes.push_unique(name)
-  }
+  for name in on_driver + license[@line].codes + @granted_codes { codes.push_unique(name) }
 
   codes
 }

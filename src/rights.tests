@@ -1,6 +1,5 @@
 import ./rulebook { UnknownName }
-import ./samples { classroom, day, line }
-import ./trip { LicenseLine }
+import ./samples { classroom, classroom_rules, day, line }
 
 fn driver_with(take license: List<LicenseLine>, take codes: List<Text> = []) -> Driver {
   Driver { born: day("1970-03-15"), license, codes }
@@ -8,10 +7,11 @@ fn driver_with(take license: List<LicenseLine>, take codes: List<Text> = []) -> 
 
 // Each right as its category and codes, with a star if an older rule gives it.
 fn summary(driver: Driver) -> Text {
+  on_driver = driver_codes(classroom(), driver)
   rights_of(classroom(), driver)
     .map(right => {
       star = if right.older_rule is none { "" } else { "*" }
-      ([right.category + star] + right.codes(driver)).join("/")
+      ([right.category + star] + right.codes(driver.license, on_driver)).join("/")
     })
     .join(" ")
 }
@@ -25,6 +25,21 @@ test "implied categories keep the codes of their line" {
 test "a code for the whole license is on every right, once" {
   driver = driver_with([line("C1", codes: ["01", "78"]), line("D1")], codes: ["01"])
   expect summary(driver) == "C1/01/78 D1/01"
+}
+
+test "a line's medical code is on every right, after the driver's codes and before a line's" {
+  driver =
+    driver_with([line("C1", codes: ["78"]), line("D1", codes: ["107", "01"])], codes: ["101"])
+  expect summary(driver) == "C1/101/01/78 D1/101/01/107"
+}
+
+test "a medical code on an older rule's grant restricts only what is granted" {
+  book = Rulebook.parse(classroom_rules.replace(`["101"]`, `["01"]`))
+  driver = driver_with([line("B")])
+  on_driver = driver_codes(book, driver)
+  restricted =
+    rights_of(book, driver).filter(right => right.codes(driver.license, on_driver).has("01"))
+  expect restricted.map(right => right.category) == ["D1"]
 }
 
 test "an older rule's grants imply more, and add their own codes" {

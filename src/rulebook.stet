@@ -118,6 +118,8 @@ pub fn Rulebook.category(self, name: Str) -> read Category {
   @categories.get(name) else fail UnknownName.category(name)
 }
 
+pub fn Rulebook.is_medical(self, code: Str) -> Bool { @codes.get(code)?.medical == true }
+
 // Returns the category itself and all that it implies, each once and the nearest first. Categories
 // may imply each other.
 pub fn Rulebook.with_implied(self, name: Str) -> List<Text> {

@@ -78,6 +78,14 @@ test "a category is open unless the rules close it" {
   expect refusal(`"closed": true`, `"closed": "yes"`).starts_with("categories.BE-old.closed")
 }
 
+test "a code isn't medical unless the rules say so" {
+  book = classroom()
+  expect book.codes.keys().filter(name => book.is_medical(name)) == ["01"]
+  expect refusal(`"medical": true`, `"medical": false`) == "accepted"
+  expect refusal(`"medical": true`, `"medical": ` + each(`"yes"`, "1", "null"))
+    .starts_with("codes.01.medical")
+}
+
 test "closing a category changes no explanation and no pair" {
   reopened = Rulebook.parse(classroom_rules.replace(`"closed": true`, `"closed": false`))
   held = each(line("BE-old"), line("B", "1990-01-01"), line("B"))

@@ -7,7 +7,7 @@ import ./decision { covers, is_licensed }
 import ./entitlement { Papers, Requirement, Terms, are_true_terms, terms_of }
 import ./issue_ages { IssueAges, are_ages_for, may_be_issued }
 import ./issue_dates { first_issue_day, is_issue_day }
-import ./rights { Right, is_given, knows_license }
+import ./rights { Right, driver_codes, is_given, is_on_driver, knows_license }
 import ./rulebook { Rulebook }
 import ./trip { Driver, LicenseLine, Trip }
 
@@ -159,8 +159,8 @@ pub fn ways_by_getting(book: Rulebook, papers: Papers, category: Str) -> List<Wa
     }
   }
 
-  // One right has to cover the whole trip, so the lines that are held play no part.
-  learner = without_license(papers)
+  // One right has to cover the whole trip, so the lines that are held add only medical codes.
+  learner = without_license(book, papers)
   today = Way { date: papers.date, category }
   newly_licensed = today.change(learner)
   rights = terms_of(book, newly_licensed.driver)
@@ -205,8 +205,9 @@ pub fn ways_by_getting(book: Rulebook, papers: Papers, category: Str) -> List<Wa
   ways
 }
 
-fn without_license(papers: Papers) -> Papers {
-  Papers { ..papers, driver: Driver { ..papers.driver, license: [] } }
+fn without_license(book: Rulebook, papers: Papers) -> Papers {
+  codes = driver_codes(book, papers.driver)
+  Papers { ..papers, driver: Driver { ..papers.driver, license: [], codes } }
 }
 
 spec fn meets(way: Way, papers: Papers, terms: Terms) -> Bool {

@@ -27,7 +27,7 @@ proof fn new_right_is_enough(
   claim is_sure_way(book, papers, way)
 }
 
-// A right depends on its own line, and on no other.
+// A right depends on its own line and the driver's codes, and on no more of any other line.
 proof fn right_moves_with_line(book: Rulebook, right: Right, from: Papers, to: Papers, line: Size) {
   require covers(book, right, from)
   require line < to.driver.license.size,
@@ -35,27 +35,31 @@ proof fn right_moves_with_line(book: Rulebook, right: Right, from: Papers, to: P
   require to.date == from.date,
     to.ratings == from.ratings,
     identical(to.circumstances, from.circumstances)
-  require to.driver.born == from.driver.born, to.driver.codes == from.driver.codes
+  require to.driver.born == from.driver.born
+  require every name: Text {
+    is_on_driver(book, to.driver, name) == is_on_driver(book, from.driver, name)
+  }
 
   claim is_licensed(book, to)
 
   prove covers(book, Right { ..right, line }, to)
 }
 
-spec fn with_only_line(papers: Papers, line: Size) -> Papers {
+spec fn with_only_line(papers: Papers, line: Size, learner: Driver) -> Papers {
   held = papers.driver.license.get(line) else return papers
-  Papers { ..papers, driver: Driver { ..papers.driver, license: [held] } }
+  Papers { ..papers, driver: Driver { ..papers.driver, license: [held], codes: learner.codes } }
 }
 
 proof fn held_lines_do_no_harm(book: Rulebook, papers: Papers, way: Way) {
-  require way.category is not none, is_sure_way(book, without_license(papers), way)
+  require way.category is not none, is_sure_way(book, without_license(book, papers), way)
 
   claim is_sure_way(book, papers, way)
 
   prove every after: Papers {
     if is_followed(way, papers, after) { is_licensed(book, after) }
   } by {
-    spec alone = with_only_line(after, papers.driver.license.size)
+    spec alone =
+      with_only_line(after, papers.driver.license.size, without_license(book, papers).driver)
     prove every right: Right {
       if covers(book, right, alone) { is_licensed(book, after) }
     } by {
@@ -68,7 +72,7 @@ proof fn one_line_is_enough(book: Rulebook, papers: Papers, way: Way) {
   require way.category is not none, is_way(book, papers, way)
 
   spec is_split = is_way(book, papers, Way { ..way, category: none })
-    or is_way(book, without_license(papers), way)
+    or is_way(book, without_license(book, papers), way)
   claim is_split
 
   prove every after: Papers {
@@ -80,7 +84,8 @@ proof fn one_line_is_enough(book: Rulebook, papers: Papers, way: Way) {
       spec held = Papers { ..after, driver: papers.driver }
       right_moves_with_line(book, right, after, held, right.line)
     } else {
-      spec alone = with_only_line(after, papers.driver.license.size)
+      spec alone =
+        with_only_line(after, papers.driver.license.size, without_license(book, papers).driver)
       right_moves_with_line(book, right, after, alone, 0)
     }
   }
