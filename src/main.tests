@@ -97,6 +97,21 @@ test "every command refuses a fixed load that is more than the load" with scenar
   })
 }
 
+test "every command refuses a code that restricts nothing, whoever has it" with scenarios {
+  lists = each("", `, "needs": []`, `, "limits": [], "needs": [], "medical": true`)
+  code = `"61": {"meaning": "daylight only"` + lists + "}, "
+  with_tool(() => {
+    write_file("rules", classroom_rules.replace(`"78": `, code + `"78": `))
+    write_file("restricted", horsebox.replace(`"born"`, `"codes": ["61"], "born"`))
+    for command in ["check", "pairs", "advise"] {
+      for trip in ["restricted", "trip"] {
+        expect run_command("{command} rules {trip}")
+          == refused("rules: restriction code 61 has no limit and no need")
+      }
+    }
+  })
+}
+
 test "a name in the rules can't control the terminal" with scenarios {
   with_tool(() => {
     write_file("rules", classroom_rules.replace("BE-old", `BE\u001b[2J`))
