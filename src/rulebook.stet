@@ -44,13 +44,14 @@ pub data Definitions {
 
 pub Definitions is Json
 
-// Definitions in which every name that is used is defined.
+// Definitions in which every name that is used is defined, and every code asks for something.
 pub type Rulebook {
   pub readonly categories: Map<Text, Category>,
   pub readonly codes: Map<Text, Code>,
   pub readonly older_rules: List<OlderRule>,
 }
   claim defines_its_names(@categories, @codes, @older_rules)
+  claim has_no_empty_code(@codes)
 
 pub type UnknownName = category(Text) | code(Text)
 
@@ -107,6 +108,10 @@ spec fn defines_its_names(
         categories.has(grant.category) and grant.codes.all(name => codes.has(name))
       }
     }
+}
+
+spec fn has_no_empty_code(codes: Map<Text, Code>) -> Bool {
+  every _, code in codes { code.limits.size + code.needs.size > 0 }
 }
 
 // Reads a rulebook from JSON. An unknown field is refused, since it may be a misspelled limit.
