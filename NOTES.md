@@ -34,6 +34,7 @@
 15. A trip with no fixed load gets the same answers as it did before there was `fixed_kg`.
 16. No other line, and no category that I'm advised to get, gets me around a medical code on my
     license.
+17. Every restriction code that the rules accept has a limit or a need.
 
 ## Other rules
 - A weight is a whole number of kilograms up to 1,000,000,000. An empty weight is from 1 kg to the

@@ -43,8 +43,9 @@ lighter trailer, or none, may follow them. For the load test it says what to car
 trip's own trailer, and with any fixed load where it is. NOTES.md has the exact rules.
 
 `check` and `advise` exit with 0 if the trip is allowed, and 1 if it isn't. All three exit with 2
-for bad input, which includes a misspelled field, and a category or a code that the rules don't
-define. They also exit with 2 if the answer can't be written.
+for bad input, which includes a misspelled field, a category or a code that the rules don't define,
+and a code with no limit and no need, even one that nobody has. They also exit with 2 if the answer
+can't be written.
 
 ## Writing the rules
 
@@ -58,7 +59,7 @@ define. They also exit with 2 if the answer can't be written.
 | | `implies`? | other categories that come with it |
 | | `closed`? | `true` if nobody can get it now, so it's never advised. It may still be held, implied or kept |
 | `codes`? | `meaning` | words for the explanation |
-| | `limits`?, `needs`? | more limits, and circumstances that the trip must have |
+| | `limits`?, `needs`? | more limits, and circumstances that the trip must have. A code has to have at least one limit or need |
 | | `medical`? | `true` if it's about the driver, as eyesight is. On any license line, it counts as if it were written on the driver, so it restricts every line, even one that `advise` says to get. On an older rule's grant, it restricts only that grant |
 | `older_rules`? | `name`, `holders_of` | the category whose holders it protects |
 | | `issued_from`?, `issued_before` | the first day of its period, and the first day after it |
@@ -156,8 +157,10 @@ tested.
 - Each reason why a right covers a trip is a true rule: any other trip that the right covers meets
   it too, or meets an exception that is named with it. This is proved between two trips that both
   have a trailer, or that both have none.
-- `Rulebook.new`, `decide`, `teaching_pairs` and `advise` refuse their input exactly when it has a
-  category or a code that the rules don't define.
+- Every code in a rulebook has a limit or a need. `Rulebook.new` refuses its input exactly when a
+  code has neither, or it uses a category or a code that it doesn't define.
+- `decide`, `teaching_pairs` and `advise` refuse a trip exactly when it has a category or a code that
+  the rules don't define.
 
 **Teaching pairs**
 

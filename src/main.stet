@@ -9,7 +9,7 @@ import ./advice_text { advice_lines }
 import ./decision { Verdict, decide }
 import ./explanation { explain }
 import ./lessons { lesson }
-import ./rulebook { Rulebook, UnknownName }
+import ./rulebook { EmptyCode, Rulebook, UnknownName }
 import ./trip { Trip }
 
 // Decides whether a license covers a vehicle and its trailer. RULES and TRIP are JSON files.
@@ -38,6 +38,7 @@ fn read_rules(file: cli.File) -> Rulebook {
     fail match e {
       json.Error(error) => bad_json(file, error)
       UnknownName(name) => BadInput { message: "{file}: {name}" }
+      EmptyCode(code) => BadInput { message: "{file}: {code}" }
     }
   }
 }

@@ -64,9 +64,19 @@ pub UnknownName is Shown {
   }
 }
 
+// A code with no limit and no need. Accepting it would lift its restriction without a word.
+pub data EmptyCode { name: Text }
+
+pub EmptyCode is Shown {
+  fn text(self) -> LogLine { "restriction code {@name} has no limit and no need" }
+}
+
 pub fn Rulebook.new(take definitions: Definitions) -> Rulebook {
   spec given = old definitions
-  claim succeeds == defines_its_names(given.categories, given.codes, given.older_rules)
+  claim succeeds
+    == (defines_its_names(given.categories, given.codes, given.older_rules)
+      and has_no_empty_code(given.codes))
+
   claim if succeeds {
     identical(result.categories, given.categories)
       and identical(result.codes, given.codes)
@@ -84,6 +94,10 @@ pub fn Rulebook.new(take definitions: Definitions) -> Rulebook {
       check_category(categories, grant.category)
       check_codes(codes, grant.codes)
     }
+  }
+
+  for name, code in codes {
+    if code.limits.is_empty() and code.needs.is_empty() { fail EmptyCode { name } }
   }
 
   Rulebook { categories, codes, older_rules }

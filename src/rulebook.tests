@@ -13,6 +13,7 @@ fn refusal(part: Str, replacement: Str) -> Text {
     return match e {
       json.Error(error) => "{error.path}: {error.reason}"
       UnknownName(unknown) => "{unknown}"
+      EmptyCode(code) => "{code}"
     }
   }
 
@@ -58,6 +59,16 @@ test "every name in the rules has to be defined" {
   expect refusal(`"holders_of": "BE"`, `"holders_of": "X"`) == "the rules define no category X"
   expect refusal(`"category": "D1"`, `"category": "X"`) == "the rules define no category X"
   expect refusal(`["107"]`, `["X"]`) == "the rules define no restriction code X"
+}
+
+test "a code needs a limit or a need, in rules that are built as well as read" {
+  expect refusal(`["combined_max <= 8250"]`, "[]")
+    == "restriction code 107 has no limit and no need"
+  expect refusal(`"limits"`, `"needs": [], "limits"`) == "accepted"
+
+  var definitions = Definitions { categories: Map() }
+  definitions.codes["61"] = Code { meaning: "daylight only" }
+  expect Rulebook.new(definitions) fails EmptyCode { name: "61" }
 }
 
 test "a slip in the rules is refused, with its place" {

@@ -86,6 +86,19 @@ fn any_rulebook(edit rng: Rng) -> Rulebook {
   }
 
   definitions.older_rules = List.filled_by(rng.below(4), _ => any_older_rule(edit rng))
+  rulebook_of(definitions)
+}
+
+// The rules refuse a code that asks for nothing, so one that drew nothing gets a limit that every
+// trip meets.
+fn rulebook_of(take definitions: Definitions) -> Rulebook {
+  for name in definitions.codes.keys() {
+    edit code = definitions.codes[name]
+    if code.limits.is_empty() and code.needs.is_empty() {
+      code.limits.push(Limit { measure: :vehicle_max, comparison: :over, bound: :fixed(0) })
+    }
+  }
+
   Rulebook.new(definitions) catch _ { panic("every name is defined") }
 }
 
@@ -151,7 +164,7 @@ pub fn world_of_ages(seed: Int) -> (Rulebook, Trip) {
   }
 
   definitions.older_rules = List.filled_by(2 + rng.below(5), _ => any_rule_about_ages(edit rng))
-  book = Rulebook.new(definitions) catch _ { panic("every name is defined") }
+  book = rulebook_of(definitions)
   license = List.filled_by(1 + rng.below(2), _ => LicenseLine {
     category: pick(edit rng, held_names),
     issued: any_date_from(edit rng, 2001),
@@ -214,5 +227,5 @@ pub fn world_of_learners(seed: Int) -> (Rulebook, Trip) {
   trip.driver.license.retain(line => line.issued <= date)
   trip.date = date
   trip.circumstances = Set.of(few_of(edit rng, circumstances))
-  (Rulebook.new(definitions) catch _ { panic("every name is defined") }, trip)
+  (rulebook_of(definitions), trip)
 }
