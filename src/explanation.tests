@@ -1,5 +1,6 @@
 import ./samples {
-  classroom, classroom_rules, day, horse_trip, horsebox_trip, line, trailer, trip_of, van,
+  classroom, classroom_rules, classroom_where_b_tows, day, horse_trip, horsebox_trip, line, trailer,
+  trip_of, van,
 }
 import ./trip { Trailer, Vehicle }
 
@@ -139,8 +140,7 @@ test "each older rule that the driver missed is named" {
 
 // The lines about the trailer, for a 750 kg one behind a van, if B has these trailer options.
 fn trailer_lines(options: Str) -> List<Text> {
-  rules = classroom_rules.replace(`[["trailer_max <= 750"], ["combined_max <= 3500"]]`, options)
-  explain(Rulebook.parse(rules), trip_of([line("B")], van(3500), trailer(750)))
+  explain(classroom_where_b_tows(options), trip_of([line("B")], van(3500), trailer(750)))
     .filter(text => text.contains("the trailer's"))
 }
 
@@ -164,6 +164,35 @@ test "a category with one trailer option has no exception, and one for any trail
   expect trailer_lines(`[["trailer_max <= 750"]]`)
     == ["    ok  the trailer's permitted maximum must be at most 750 kg: 750 kg"]
   expect trailer_lines(`[["trailer_max <= 750"], []]`) == []
+}
+
+test "a trailer option's limit on the vehicle is said to be for towing, met or not" {
+  book = classroom_where_b_tows(
+    `[["trailer_max <= 750"], ["vehicle_max <= 2500", "trailer_max <= 1500"]]`
+  )
+  var trip = horsebox_trip()
+  expect explain(book, trip).has(
+    "    ok  unless the trailer's permitted maximum is at most 750 kg, "
+      + "the vehicle's permitted maximum must be at most 2,500 kg when towing: 2,400 kg"
+  )
+
+  trip.vehicle.max_kg = 2501
+  expect explain(book, trip).join("\n") == """
+    Verdict: not covered by the license
+
+    License test, by permitted maximums: failed
+      B doesn't cover it:
+        NO  the trailer's permitted maximum must be at most 750 kg: 1,300 kg
+        NO  or else the vehicle's permitted maximum must be at most 2,500 kg when towing: 2,501 kg
+      BE-old (kept with B under the rule for car licenses before 1997) doesn't cover it:
+        NO  B must have been issued before 1997-01-01: 2019-09-02
+      Categories that fit this combination: B96, BE, BE-old
+
+    Load test, by actual weights: passed
+      ok  the loaded vehicle must be within its permitted maximum of 2,501 kg: 1,950 kg
+      ok  the loaded trailer must be within its permitted maximum of 1,300 kg: 700 kg
+      ok  the loaded trailer must be within the vehicle's towing limit of 2,000 kg: 700 kg
+    """
 }
 
 test "a right that two of an older rule's grants lead to is listed once" {

@@ -1,5 +1,8 @@
 import ./facts { facts_of }
-import ./samples { car_rules, classroom, horse_trip, line, trailer, trip_by, trip_of, van }
+import ./samples {
+  car_rules, classroom, classroom_where_b_tows, horse_trip, horsebox_trip, line, trailer, trip_by,
+  trip_of, van,
+}
 import ./trip { Trailer, Vehicle, max_weight }
 
 fn taught(trip: Trip) -> Text { lesson(classroom(), trip).join("\n") }
@@ -133,6 +136,42 @@ test "a limit in one of a category's trailer options isn't taught as the whole r
   expect lesson(classroom(), trip_of([line("B")], van(2400), trailer(1300)))[3]
     == "   For B, unless the trailer's permitted maximum is at most 750 kg, "
       + "the combined permitted maximum must be at most 3,500 kg."
+}
+
+test "a limit that holds only when towing isn't taught as if it always held" {
+  book = classroom_where_b_tows(`[["vehicle_max <= 2500", "trailer_max <= 1500"]]`)
+  expect decide(book, trip_of([line("B")], van(3500))).verdict == :allowed
+  expect lesson(book, horsebox_trip()).join("\n") == """
+    1. Change only the vehicle's permitted maximum (now 2,400 kg):
+         2,500 kg  allowed
+         2,501 kg  not covered by the license
+       For B, the vehicle's permitted maximum must be at most 2,500 kg when towing.
+
+    2. Change only the trailer's permitted maximum (now 1,300 kg):
+         1,500 kg  allowed
+         1,501 kg  not covered by the license
+       For B, the trailer's permitted maximum must be at most 1,500 kg.
+
+    3. Change only the vehicle's load (now 200 kg):
+           650 kg  allowed
+           651 kg  overloaded
+       On any license, the loaded vehicle must be within its permitted maximum.
+
+    4. Change only the trailer's load (now 0 kg):
+           600 kg  allowed
+           601 kg  overloaded
+       On any license, the loaded trailer must be within its permitted maximum.
+
+    5. Change only the towing limit for a trailer with brakes (now 2,000 kg):
+           700 kg  allowed
+           699 kg  overloaded
+       On any license, the loaded trailer must be within the vehicle's towing limit.
+
+    6. Change only the number of passenger seats (now 4):
+                8  allowed
+                9  not covered by the license
+       For B, the number of passenger seats must be at most 8.
+    """
 }
 
 test "leaving out the train limit isn't a change to a towing limit" {

@@ -7,6 +7,13 @@ pub const classroom_rules: [u8] = embed "../examples/rules.json"
 
 pub fn classroom() -> Rulebook { Rulebook.parse(classroom_rules) }
 
+// The classroom's rules, with other trailer options for B.
+pub fn classroom_where_b_tows(options: Str) -> Rulebook {
+  Rulebook.parse(
+    classroom_rules.replace(`[["trailer_max <= 750"], ["combined_max <= 3500"]]`, options)
+  )
+}
+
 pub const horsebox: [u8] = embed "../examples/horsebox.json"
 
 // A holder of B, with a car of 2,400 kg and an empty, braked horsebox of 1,300 kg.
