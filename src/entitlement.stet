@@ -67,8 +67,9 @@ pub fn Condition.one_way_parts(self, driver: Driver) -> List<Condition> {
 
 pub data Requirement {
   condition: Condition,
-  code: Text? = none,              // The restriction code that sets it, if one does.
+  code: Text? = none,  // The restriction code that sets it, if one does.
   unless: List<List<Limit>> = [],  // For a limit from a trailer option, the options that lack it.
+  is_for_towing: Bool = false,  // It's from a trailer option, so a vehicle alone needn't meet it.
 }
 
 // All that one right asks of a trip.
@@ -307,8 +308,7 @@ pub fn Terms.relied_on(self, papers: Papers) -> List<Requirement> {
   // A student is taught each of these as a rule, so no other covered trip may break one.
   claim every other: Papers {
     if @are_met(other) returns is_met {
-      if is_met
-          and (other.ratings.trailer_max_kg is none) == (papers.ratings.trailer_max_kg is none) {
+      if is_met {
         every requirement in result { keeps_to(requirement, other) }
       }
     }
@@ -316,7 +316,10 @@ pub fn Terms.relied_on(self, papers: Papers) -> List<Requirement> {
 
   // Nor is a rule weakened by a way around it that the category doesn't have.
   claim every requirement in result {
-    @requirements.has(requirement) or every option in requirement.unless { @trailers.has(option) }
+    @requirements.has(requirement)
+      or (requirement.condition is :limit(limit)
+        and @trailers.any(option => option.has(limit))
+        and every option in requirement.unless { @trailers.has(option) })
   }
 
   covers_any_trailer = @trailers.any(limits => limits.is_empty())
@@ -332,5 +335,6 @@ fn trailer_requirement(limit: Limit, options: [List<Limit>]) -> Requirement {
 
 spec fn keeps_to(requirement: Requirement, papers: Papers) -> Bool {
   requirement.condition.is_met(papers)
+    or (requirement.is_for_towing and papers.ratings.trailer_max_kg is none)
     or any option in requirement.unless { meets_all(option, papers) }
 }

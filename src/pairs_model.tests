@@ -254,12 +254,13 @@ test "each failed test with no pair has a line, and no change to a fact that it 
 // Says whether the rulebook puts this requirement on this right, with this code and these
 // exceptions.
 fn is_set_for(book: Rulebook, trip: Trip, right: Right, asked: Requirement) -> Bool {
+  always_holds = asked.unless.is_empty() and not asked.is_for_towing
   if asked.code is some(name) {
     codes = trip.driver.codes
       + medical_codes_on_lines(book, trip)
       + trip.driver.license[right.line].codes
       + right.granted_codes
-    return codes.has(name) and asked.unless.is_empty() and match asked.condition {
+    return codes.has(name) and always_holds and match asked.condition {
       :limit(limit) => book.codes[name].limits.has(limit)
       :circumstance(need) => book.codes[name].needs.has(need)
       else => false
@@ -268,12 +269,13 @@ fn is_set_for(book: Rulebook, trip: Trip, right: Right, asked: Requirement) -> B
 
   category = book.categories[right.category]
   if asked.condition is :limit(limit) and not category.vehicle.has(limit) {
-    return category.trailers.any(option => option.has(limit))
+    return asked.is_for_towing
+      and category.trailers.any(option => option.has(limit))
       and category.trailers.all(option => option.has(limit) != asked.unless.has(option))
   }
 
   rule = right.older_rule.map(position => book.older_rules[position])
-  asked.unless.is_empty() and match asked.condition {
+  always_holds and match asked.condition {
     :limit(_) => true
     :min_age(years) => years == (rule?.min_age else category.min_age)
     :issued_from(line, first) => line == right.line and rule?.issued_from == first

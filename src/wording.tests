@@ -1,7 +1,11 @@
 // A student learns the boundary from these words, so each is set beside what the library decides.
 import ./entitlement { Condition }
+import ./explanation { explain }
+import ./lessons { lesson }
 import ./limits { Comparison, Ratings }
+import ./rulebook { Category }
 import ./samples { classroom, day, line, van }
+import ./worlds { world }
 
 fn read_limit(text: Str) -> Limit { Limit.read(text) else panic("a test writes a valid limit") }
 
@@ -59,4 +63,53 @@ test "a right names the line and the older rule that it comes from" {
   expect right(classroom(), two_lines(), Right { category: "B", line: 1 }) == "B (implied by BE)"
   expect right(classroom(), two_lines(), Right { category: "BE-old", line: 1, older_rule: 1 })
     == "BE-old (kept with BE under the rule for trailer licenses before 2013)"
+}
+
+// All that may be said of a category's limits. One from a trailer option has to speak of the
+// trailer or of towing, or a student would take it to hold for the vehicle alone.
+fn true_demands(category: Category) -> List<Text> {
+  for_towing = category.trailers.flat_map(option => option).map(each => {
+    written = "{each}"
+    names_trailer = written.contains("trailer_max") or written.contains("combined_max")
+    if names_trailer { limit(each) } else { "{limit(each)} when towing" }
+  })
+
+  category.vehicle.map(each => limit(each)) + for_towing
+}
+
+// Returns the limits that a line says must be met, without the figures and the words around them.
+fn demands_in(text: Str) -> List<Text> {
+  text.split_text(", ").filter_map(part => {
+    start = part.trim().trim_prefix("ok  ").trim_prefix("NO  ")
+    words = start.trim_prefix("or else ").trim_prefix("and ").cut(':').0.trim_suffix(".")
+    is_demand = Measure.all.any(measure => words.starts_with("{measure.title} must be"))
+    if is_demand { "{words}" } else { none }
+  })
+}
+
+test "check and pairs say 'when towing' of just the limits that need it" {
+  set_time_limit(120s)
+  var seen = Map<Text, Int>()
+  for seed in 0..2000 {
+    (book, trip) = world(seed)
+    var name = ""
+    for text in explain(book, trip) + lesson(book, trip) {
+      // A right's heading and a pair's sentence each begin with the category's one letter.
+      if text.ends_with(" it:") or text.starts_with("   For ") {
+        name = text.trim().trim_prefix("For ").first_bytes(1)
+      }
+
+      demands = if text.contains("by code") { List<Text>() } else { demands_in(text) }
+      for words in demands {
+        expect (seed, words, true_demands(book.categories[name]).has(words)) == (seed, words, true)
+        if words.ends_with("when towing") { seen.increment(text.trim().first_bytes(2)) }
+      }
+
+      // A code's limit and an "unless" clause keep their words.
+      expect text.count("when towing") == demands.count(words => words.ends_with("when towing"))
+    }
+  }
+
+  // That's lines that are met, lines that aren't, and pairs.
+  expect seen.size == 3 and seen.all((_, count) => count > 20)
 }
