@@ -70,6 +70,9 @@ A limit is written as `combined_max <= 3500` or `trailer_max <= vehicle_empty`, 
 `<=` and `>=` include the boundary, and `<` and `>` exclude it. It can name `vehicle_max`,
 `trailer_max`, `combined_max`, `vehicle_empty` and `passenger_seats`.
 
+If a limit in `trailers` names neither `trailer_max` nor `combined_max`, on either side, `check` and
+`pairs` put "when towing" after it, met or not. An "unless" clause doesn't get those words.
+
 ### Recording an earlier, lower age
 
 An older rule protects a license line only if the driver was old enough for that line's category on
@@ -155,8 +158,9 @@ tested.
 - Adding an older rule never stops a trip from being covered. Removing one can change the verdict
   only for a driver who got its category in its period, and was old enough then.
 - Each reason why a right covers a trip is a true rule: any other trip that the right covers meets
-  it too, or meets an exception that is named with it. This is proved between two trips that both
-  have a trailer, or that both have none.
+  it too, or meets an exception that is named with it. A vehicle alone needn't meet one that is
+  marked `is_for_towing`, as those from a trailer option are. The words "when towing" are only
+  tested.
 - Every code in a rulebook has a limit or a need. `Rulebook.new` refuses its input exactly when a
   code has neither, or it uses a category or a code that it doesn't define.
 - `decide`, `teaching_pairs` and `advise` refuse a trip exactly when it has a category or a code that

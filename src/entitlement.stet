@@ -330,7 +330,8 @@ pub fn Terms.relied_on(self, papers: Papers) -> List<Requirement> {
 }
 
 fn trailer_requirement(limit: Limit, options: [List<Limit>]) -> Requirement {
-  Requirement { condition: :limit(limit), unless: options.filter(option => not option.has(limit)) }
+  unless = options.filter(option => not option.has(limit))
+  Requirement { condition: :limit(limit), unless, is_for_towing: true }
 }
 
 spec fn keeps_to(requirement: Requirement, papers: Papers) -> Bool {

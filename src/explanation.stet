@@ -79,7 +79,7 @@ fn shortfall_lines(book: Rulebook, papers: Papers, terms: Terms) -> List<Text> {
   if terms.trailers.is_empty() { lines.push("    NO  there must be no trailer") }
   for position, option in terms.trailers {
     unmet = option.filter(limit => not limit.is_met(papers.ratings))
-    reasons = unmet.map(limit => "{wording.limit(limit)}: {measured(limit, papers.ratings)}")
+    reasons = unmet.map(limit => "{wording.towing_limit(limit)}: {measured(limit, papers.ratings)}")
     lead = if position == 0 { "" } else { "or else " }
     lines.push("    NO  {lead}{reasons.join(", and ")}")
   }

@@ -100,6 +100,10 @@ pub fn Limit.trailer_ceiling(self, ratings: Ratings) -> Int? {
   }
 }
 
+pub fn Limit.names_trailer(self) -> Bool {
+  @measure.counts_trailer() or (@bound is :measured(other) and other.counts_trailer())
+}
+
 fn Measure.counts_trailer(self) -> Bool { self is :trailer_max | :combined_max }
 
 // A limit changes its answer exactly at its boundary, which only "<=" and ">=" include.

@@ -36,9 +36,15 @@ pub fn limit(given: Limit, verb: Str = "must be") -> Text {
   "{given.measure.title} {verb} {given.comparison.words} {bound}"
 }
 
+// A limit from a trailer option would seem to hold for a vehicle alone, unless it names the
+// trailer.
+pub fn towing_limit(given: Limit) -> Text {
+  if given.names_trailer() { limit(given) } else { "{limit(given)} when towing" }
+}
+
 pub fn requirement(book: Rulebook, driver: Driver, given: Requirement) -> Text {
   demand = match given.condition {
-    :limit(asked) => limit(asked)
+    :limit(asked) => if given.is_for_towing { towing_limit(asked) } else { limit(asked) }
     :min_age(years) => "the driver must be at least {years}"
     :issued_from(line, first) =>
       "{driver.license[line].category} must have been issued on or after {first}"
