@@ -1,7 +1,7 @@
 import ./facts { facts_of }
 import ./samples {
-  car_rules, classroom, classroom_where_b_tows, horse_trip, horsebox_trip, line, trailer, trip_by,
-  trip_of, van,
+  car_rules, classroom, classroom_where_b_tows, horse_trip, horsebox, horsebox_trip, line, trailer,
+  trip_by, trip_of, van,
 }
 import ./trip { Trailer, Vehicle, max_weight }
 
@@ -171,6 +171,42 @@ test "a limit that holds only when towing isn't taught as if it always held" {
                 8  allowed
                 9  not covered by the license
        For B, the number of passenger seats must be at most 8.
+    """
+}
+
+test "with no braked limit written, brakes don't make a trailer too heavy" {
+  trip = Trip.parse(horsebox.replace(`"B"`, `"BE"`).replace(`"tows_braked_kg": 2000,`, ""))
+  expect decide(classroom(), trip).verdict == :allowed
+  expect taught(trip) == """
+    1. Change only the trailer's load (now 0 kg):
+            50 kg  allowed
+            51 kg  overloaded
+       On any license, the loaded trailer must be within the vehicle's towing limit.
+
+    2. Change only the towing limit for a trailer with brakes (now 750 kg):
+           700 kg  allowed
+           699 kg  overloaded
+       On any license, the loaded trailer must be within the vehicle's towing limit.
+
+    3. Change only the vehicle's load (now 200 kg):
+           650 kg  allowed
+           651 kg  overloaded
+       On any license, the loaded vehicle must be within its permitted maximum.
+
+    4. Change only the vehicle's permitted maximum (now 2,400 kg):
+         3,500 kg  allowed
+         3,501 kg  not covered by the license
+       For BE, the vehicle's permitted maximum must be at most 3,500 kg.
+
+    5. Change only the trailer's permitted maximum (now 1,300 kg):
+         3,500 kg  allowed
+         3,501 kg  not covered by the license
+       For BE, the trailer's permitted maximum must be at most 3,500 kg.
+
+    6. Change only the number of passenger seats (now 4):
+                8  allowed
+                9  not covered by the license
+       For BE, the number of passenger seats must be at most 8.
     """
 }
 
