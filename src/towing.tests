@@ -1,4 +1,10 @@
+import json
+import ./advice { advise }
+import ./explanation { explain }
+import ./lessons { lesson }
 import ./samples { trailer, van }
+import ./trip { Trip }
+import ./worlds { world_with_fixed_loads }
 
 fn broken_rules(vehicle: Vehicle, towed: Trailer?) -> List<LoadRule> {
   load_checks(vehicle, towed).filter(check => not check.is_met()).map(check => check.rule)
@@ -40,4 +46,37 @@ test "a vehicle with no towing limits may not tow" {
 
 test "the listed checks agree with the load test" (vehicle: Vehicle, towed: Trailer?) {
   expect is_within_limits(vehicle, towed) == broken_rules(vehicle, towed).is_empty()
+}
+
+fn without_braked_limit(vehicle: Vehicle) -> Vehicle {
+  Vehicle {
+    max_kg: vehicle.max_kg,
+    empty_kg: vehicle.empty_kg,
+    load_kg: vehicle.load_kg,
+    fixed_kg: vehicle.fixed_kg,
+    passenger_seats: vehicle.passenger_seats,
+    tows_unbraked_kg: vehicle.tows_unbraked_kg,
+    train_max_kg: vehicle.train_max_kg,
+  }
+}
+
+test "a trip with no braked limit, read or built, is answered as if it had the unbraked one" {
+  set_time_limit(120s)
+  var towing_braked = 0
+  for seed in 0..1000 {
+    (book, trip) = world_with_fixed_loads(seed)
+    figure = trip.vehicle.tows_unbraked_kg
+    written = Trip { ..trip, vehicle: Vehicle { ..trip.vehicle, tows_braked_kg: figure } }
+    left_out = Trip { ..trip, vehicle: without_braked_limit(trip.vehicle) }
+    expect Trip.parse(json.encode(written).replace("\"tows_braked_kg\":{figure},", "")) == left_out
+
+    expect (seed, explain(book, left_out)) == (seed, explain(book, written))
+    expect (seed, lesson(book, left_out)) == (seed, lesson(book, written))
+    expect (seed, advise(book, left_out)) == (seed, advise(book, written))
+    towing_braked += Int(
+      trip.trailer?.has_brakes == true and is_within_limits(written.vehicle, written.trailer)
+    )
+  }
+
+  expect towing_braked > 30
 }
