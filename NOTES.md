@@ -41,6 +41,8 @@
   permitted maximum. Seats go up to 65,535, and a minimum age up to 255.
 - `fixed_kg` is the part of a `load_kg` that has to stay where it is. It's from 0 to that load, is 0
   if left out, and adds no weight. Anything else, even null, is bad input whose message names it.
+- A towing limit for a trailer with brakes or without may be left out, but can't be null. If the
+  braked one is left out, a pair that varies the unbraked one keeps the braked one where it was.
 - A plate or a towing limit includes its boundary. The vehicle and the trailer are weighed apart,
   so nose weight and axle limits play no part. The train limit applies only with a trailer.
 - With no trailer, `trailer_max` is 0 and `combined_max` is the vehicle's permitted maximum.

@@ -96,7 +96,9 @@ something actually weighs is its `empty_kg` plus its `load_kg`, people included.
 - `codes`, on a license line or on the driver, where they restrict every line. So does a medical
   code, whichever line it's on.
 - `circumstances`, such as `["automatic gearbox"]`, for the codes that need them.
-- The vehicle's `tows_braked_kg` and `tows_unbraked_kg`. Without them it may tow nothing.
+- The vehicle's `tows_braked_kg` and `tows_unbraked_kg`. If `tows_braked_kg` is left out, the trip
+  gets the same answers as if the unbraked figure had been written there too. With both left out,
+  it may tow nothing. A figure that is written, even 0, is taken as written.
 - Its `train_max_kg`, the most that it and a trailer may actually weigh together.
 - `fixed_kg`, on the vehicle or the trailer: the part of its `load_kg` that has to stay where it is,
   such as people or an animal. It's a whole number from 0 to that `load_kg`, and 0 if left out. It
@@ -129,7 +131,10 @@ fn main() {
 }
 ```
 
-Each example in a pair is a whole `Trip`. `advise` returns an `Advice`, whose `license` and `load`
+Each example in a pair is a whole `Trip`. A vehicle's `tows_braked_kg` is none if it was left out,
+and `braked_limit_kg()` gives the limit that applies.
+
+`advise` returns an `Advice`, whose `license` and `load`
 are none for a test that the trip passes. Otherwise `load` is `carry`, `no_load_passes` (even empty)
 or `fixed_load_too_heavy`. `explanation.explain`, `lessons.lesson` and `advice_text.advice_lines`
 return the lines that the three commands print. The library reads no files and no clock.
@@ -143,7 +148,10 @@ tested.
 **Verdicts**
 
 - A trip is allowed exactly when it's covered and not overloaded. An empty license allows nothing.
-- It's overloaded exactly when it breaks a plate or a towing limit.
+- It's overloaded exactly when it breaks a plate or a towing limit. Where no braked limit is
+  written, the unbraked one serves for both.
+- Taking a trailer's brakes off never gets it through the load test, unless the braked limit is
+  written as the lower one.
 - It's covered exactly when one of the driver's rights permits all of it: the vehicle, the trailer,
   the driver's age and every restriction code. A right from an older rule also needs a license line
   that was issued in the rule's period, when the driver was old enough for it.
@@ -211,6 +219,8 @@ tested.
 - That an explanation gives all of a right's reasons, and that explanations and pairs pass those
   reasons on unchanged.
 - That a medical code on a line is explained and taught just as it would be on the driver.
+- That leaving out `tows_braked_kg` gives the same explanation, pairs and advice as writing the
+  unbraked figure there.
 - The order of the ways, and of a way's steps.
 - That marking load as fixed changes no explanation.
 - That a trip with no fixed load gets the answers that it got before there was `fixed_kg`. The

@@ -51,7 +51,7 @@ pub fn Fact.value(self, trip: Trip) -> Int {
     :circumstance(name) => Int(trip.circumstances.has(name))
     :vehicle_load => trip.vehicle.load_kg
     :trailer_load => trip.trailer?.load_kg else absent()
-    :tows_braked => trip.vehicle.tows_braked_kg
+    :tows_braked => trip.vehicle.braked_limit_kg()
     :tows_unbraked => trip.vehicle.tows_unbraked_kg
     :train_max => trip.vehicle.train_max_kg else absent()
     :trailer_brakes => Int(trip.trailer?.has_brakes else absent())
@@ -112,7 +112,11 @@ pub fn Fact.set(self, trip: Trip, value: Int) -> Trip {
     :vehicle_load => changed.vehicle.load_kg = value
     :trailer_load => (changed.trailer else absent()).load_kg = value
     :tows_braked => changed.vehicle.tows_braked_kg = value
-    :tows_unbraked => changed.vehicle.tows_unbraked_kg = value
+    :tows_unbraked => {
+      // A braked limit that was left out would move too, and that would change two facts.
+      changed.vehicle.tows_braked_kg = trip.vehicle.braked_limit_kg()
+      changed.vehicle.tows_unbraked_kg = value
+    }
     :train_max => changed.vehicle.train_max_kg = value
     :trailer_brakes => (changed.trailer else absent()).has_brakes = value == 1
   }
@@ -148,7 +152,7 @@ spec fn vehicles_agree_except_in(fact: Fact, a: Vehicle, b: Vehicle) -> Bool {
     and (fact is :vehicle_empty or a.empty_kg == b.empty_kg)
     and (fact is :vehicle_load or a.load_kg == b.load_kg)
     and (fact is :passenger_seats or a.passenger_seats == b.passenger_seats)
-    and (fact is :tows_braked or a.tows_braked_kg == b.tows_braked_kg)
+    and (fact is :tows_braked or a.braked_limit_kg() == b.braked_limit_kg())
     and (fact is :tows_unbraked or a.tows_unbraked_kg == b.tows_unbraked_kg)
     and (fact is :train_max or a.train_max_kg == b.train_max_kg)
 }
@@ -169,7 +173,7 @@ pub spec fn are_one_step_apart(fact: Fact, a: Trip, b: Trip) -> Bool {
     :vehicle_max => differ_by_one(a.vehicle.max_kg, b.vehicle.max_kg)
     :vehicle_empty => differ_by_one(a.vehicle.empty_kg, b.vehicle.empty_kg)
     :vehicle_load => differ_by_one(a.vehicle.load_kg, b.vehicle.load_kg)
-    :tows_braked => differ_by_one(a.vehicle.tows_braked_kg, b.vehicle.tows_braked_kg)
+    :tows_braked => differ_by_one(a.vehicle.braked_limit_kg(), b.vehicle.braked_limit_kg())
     :tows_unbraked => differ_by_one(a.vehicle.tows_unbraked_kg, b.vehicle.tows_unbraked_kg)
     :train_max => differ_by_one(a.vehicle.train_max_kg, b.vehicle.train_max_kg)
     :trailer_max => differ_by_one(a.trailer?.max_kg, b.trailer?.max_kg)

@@ -23,7 +23,7 @@ pub fn best_loading(vehicle: Vehicle, trailer: Trailer?) -> Loading? {
     return Loading { vehicle_kg, trailer_kg: none, left_behind_kg: vehicle.load_kg - vehicle_kg }
   }
 
-  tows_kg = if towed.has_brakes { vehicle.tows_braked_kg } else { vehicle.tows_unbraked_kg }
+  tows_kg = if towed.has_brakes { vehicle.braked_limit_kg() } else { vehicle.tows_unbraked_kg }
   trailer_room = min(towed.max_kg, tows_kg) - towed.empty_kg
   var room = vehicle_room + trailer_room
   if vehicle.train_max_kg is some(train_max_kg) {

@@ -103,7 +103,8 @@ pub fn is_overloaded(trip: Trip) -> Bool {
   front = vehicle.empty_kg + vehicle.load_kg
   towed = trip.trailer else return front > vehicle.max_kg
   back = towed.empty_kg + towed.load_kg
-  tows = if towed.has_brakes { vehicle.tows_braked_kg } else { vehicle.tows_unbraked_kg }
+  braked = vehicle.tows_braked_kg else vehicle.tows_unbraked_kg
+  tows = if towed.has_brakes { braked } else { vehicle.tows_unbraked_kg }
   front > vehicle.max_kg
     or back > min(towed.max_kg, tows)
     or (vehicle.train_max_kg is some(most) and front + back > most)

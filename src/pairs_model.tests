@@ -50,6 +50,7 @@ fn between(least: Int, number: Int, greatest: Int = last_telling_number) -> Kg? 
 fn stepped(trip: Trip, fact: Fact, step: Int) -> Trip? {
   var next = trip
   vehicle = trip.vehicle
+  braked = vehicle.tows_braked_kg else vehicle.tows_unbraked_kg
   match fact {
     :vehicle_max => next.vehicle.max_kg = try between(vehicle.empty_kg, vehicle.max_kg + step)
     :vehicle_empty =>
@@ -57,9 +58,11 @@ fn stepped(trip: Trip, fact: Fact, step: Int) -> Trip? {
     :vehicle_load => next.vehicle.load_kg = try between(vehicle.fixed_kg, vehicle.load_kg + step)
     :passenger_seats =>
       next.vehicle.passenger_seats = u16(try between(0, Int(vehicle.passenger_seats) + step))
-    :tows_braked => next.vehicle.tows_braked_kg = try between(0, vehicle.tows_braked_kg + step)
-    :tows_unbraked =>
+    :tows_braked => next.vehicle.tows_braked_kg = try between(0, braked + step)
+    :tows_unbraked => {
+      next.vehicle.tows_braked_kg = braked
       next.vehicle.tows_unbraked_kg = try between(0, vehicle.tows_unbraked_kg + step)
+    }
     :train_max => next.vehicle.train_max_kg = try between(0, (try vehicle.train_max_kg) + step)
     :trailer_max => {
       edit towed = next.trailer else return none

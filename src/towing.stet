@@ -23,7 +23,7 @@ pub fn LoadRule.check(self, vehicle: Vehicle, trailer: Trailer?) -> LoadCheck? {
     }
     :towed_weight => {
       towed = try trailer
-      limit_kg = if towed.has_brakes { vehicle.tows_braked_kg } else { vehicle.tows_unbraked_kg }
+      limit_kg = if towed.has_brakes { vehicle.braked_limit_kg() } else { vehicle.tows_unbraked_kg }
       LoadCheck { rule: self, actual_kg: towed.actual_kg(), limit_kg }
     }
     :train_weight => {
@@ -42,7 +42,11 @@ pub fn LoadRule.is_met(self, vehicle: Vehicle, trailer: Trailer?) -> Bool {
     (_, none) => true
     (:trailer_weight, some(towed)) => towed.empty_kg + towed.load_kg <= towed.max_kg
     (:towed_weight, some(towed)) => towed.empty_kg + towed.load_kg
-      <= if towed.has_brakes { vehicle.tows_braked_kg } else { vehicle.tows_unbraked_kg }
+      <= if towed.has_brakes and vehicle.tows_braked_kg is some(most) {
+        most
+      } else {
+        vehicle.tows_unbraked_kg
+      }
     (:train_weight, some(towed)) =>
       vehicle.train_max_kg is not some(most) or vehicle_kg + towed.empty_kg + towed.load_kg <= most
   }
@@ -68,8 +72,20 @@ pub spec fn obeys_plates(vehicle: Vehicle, trailer: Trailer?) -> Bool {
   towed = trailer else return true
   trailer_kg = towed.empty_kg + towed.load_kg
   if trailer_kg > towed.max_kg { return false }
-  if towed.has_brakes and trailer_kg > vehicle.tows_braked_kg { return false }
+  if towed.has_brakes and trailer_kg > (vehicle.tows_braked_kg else vehicle.tows_unbraked_kg) {
+    return false
+  }
+
   if not towed.has_brakes and trailer_kg > vehicle.tows_unbraked_kg { return false }
   train_max_kg = vehicle.train_max_kg else return true
   vehicle_kg + trailer_kg <= train_max_kg
+}
+
+// Unless a lower figure is written for a trailer with brakes, taking them off never helps.
+pub proof fn brakes_do_no_harm(vehicle: Vehicle, towed: Trailer) {
+  require vehicle.tows_braked_kg is not some(most) or most >= vehicle.tows_unbraked_kg
+
+  claim if is_within_limits(vehicle, Trailer { ..towed, has_brakes: false }) {
+    is_within_limits(vehicle, Trailer { ..towed, has_brakes: true })
+  }
 }

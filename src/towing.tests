@@ -44,6 +44,11 @@ test "a vehicle with no towing limits may not tow" {
   expect broken_rules(vehicle, trailer(750)) == [:towed_weight]
 }
 
+test "a braked limit that is written is taken as written, even if it's the lower" {
+  expect broken_rules(Vehicle { ..van(3500), tows_braked_kg: each(0, 299) }, trailer(750))
+    == [:towed_weight]
+}
+
 test "the listed checks agree with the load test" (vehicle: Vehicle, towed: Trailer?) {
   expect is_within_limits(vehicle, towed) == broken_rules(vehicle, towed).is_empty()
 }

@@ -12,10 +12,10 @@ pub type Seats = u16
 pub data Vehicle {
   max_kg: Kg,  // The permitted maximum, from the vehicle's plate.
   empty_kg: Kg,
-  load_kg: Kg,             // All that it carries on this trip, including people.
-  fixed_kg: Kg = 0,        // The part of the load that has to stay where it is.
-  passenger_seats: Seats,  // The driver's seat doesn't count.
-  tows_braked_kg: Kg = 0,
+  load_kg: Kg,                 // All that it carries on this trip, including people.
+  fixed_kg: Kg = 0,            // The part of the load that has to stay where it is.
+  passenger_seats: Seats,      // The driver's seat doesn't count.
+  tows_braked_kg: Kg? = none,  // As it was written. `braked_limit_kg` is the limit that applies.
   tows_unbraked_kg: Kg = 0,
   train_max_kg: Kg? = none,  // The most that it and a trailer may actually weigh together.
 }
@@ -55,6 +55,9 @@ pub Trip is Json
 
 pub fn Vehicle.actual_kg(self) -> Int { @empty_kg + @load_kg }
 
+// What a vehicle may tow without brakes it may also tow with them, unless it has a figure for that.
+pub fn Vehicle.braked_limit_kg(self) -> Kg { @tows_braked_kg else @tows_unbraked_kg }
+
 pub fn Trailer.actual_kg(self) -> Int { @empty_kg + @load_kg }
 
 pub fn Driver.age_on(self, date: Date) -> Int {
@@ -80,4 +83,11 @@ pub fn Driver.birthday(self, age: u8) -> Date? {
 }
 
 // Reads a trip from JSON. An unknown field is refused, since it may be a misspelled limit.
-pub fn Trip.parse(source: [u8]) -> Trip { json.decode_strict<Trip>(source) }
+pub fn Trip.parse(source: [u8]) -> Trip {
+  trip = json.decode_strict<Trip>(source)
+
+  // The decoder takes a null for a figure that is left out, but it may be meant as "can't tow".
+  document = json.parse(source)
+  if document.at("vehicle").get("tows_braked_kg") is some(figure) { _ = figure.decode<Kg>() }
+  trip
+}

@@ -46,6 +46,12 @@ test "a fixed load is a whole number from 0 to its own load, and is 0 if left ou
   expect trip.vehicle.fixed_kg == 0 and trip.trailer?.fixed_kg == 0
 }
 
+test "a towing limit that is written has to be a weight" {
+  expect refusal(`"tows_braked_kg": 3500`, `"tows_braked_kg": 0`) == "accepted"
+  expect refusal(`"tows_braked_kg": 3500`, `"tows_braked_kg": ` + each("null", "-1", "1.5", `"9"`))
+    .contains("vehicle.tows_braked_kg")
+}
+
 test "a missing load or a misspelled field is refused" {
   expect refusal(`"load_kg": 0, "has_brakes"`, `"has_brakes"`).contains("trailer.load_kg")
   expect refusal(`"trailer"`, `"trailor"`).contains("trailor")
