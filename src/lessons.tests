@@ -77,6 +77,25 @@ test "a trip with no pair that fails both tests gets a line for each, the licens
   expect lesson(car_rules(), towing_on_b(vehicle, towed)) == [no_license_pair, no_load_pair]
 }
 
+test "a failed load test with no pair gets its line after the license test's pairs" {
+  var trip = horsebox_trip()
+  trip.vehicle.load_kg = 700
+  trip.trailer = Trailer { max_kg: 1300, empty_kg: 700, load_kg: 700, has_brakes: true }
+  expect taught(trip) == """
+    1. Change only the vehicle's permitted maximum (now 2,400 kg):
+         2,200 kg  overloaded
+         2,201 kg  not covered by the license, and overloaded
+       For B, unless the trailer's permitted maximum is at most 750 kg, the combined permitted maximum must be at most 3,500 kg.
+
+    2. Change only the trailer's permitted maximum (now 1,300 kg):
+         1,100 kg  overloaded
+         1,101 kg  not covered by the license, and overloaded
+       For B, unless the trailer's permitted maximum is at most 750 kg, the combined permitted maximum must be at most 3,500 kg.
+
+    There is no teaching pair for the load test: no one change to a load, a towing limit or the brakes passes it.
+    """
+}
+
 test "each fact is shown with its own name and its own value" {
   vehicle = Vehicle { ..van(3400), load_kg: 120, train_max_kg: 5000 }
   towed = Trailer { ..trailer(1300), load_kg: 450 }
