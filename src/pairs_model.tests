@@ -33,12 +33,12 @@ fn every_fact(trip: Trip) -> List<Fact> {
     + circumstances.map(name => Fact.circumstance(name))
 }
 
+fn test_of(fact: Fact) -> Str {
+  if load_weights.has(fact) or fact == :trailer_brakes { "load" } else { "license" }
+}
+
 fn passes(book: Rulebook, trip: Trip, fact: Fact) -> Bool {
-  if load_weights.has(fact) or fact == :trailer_brakes {
-    not is_overloaded(trip)
-  } else {
-    is_covered(book, trip)
-  }
+  passes_named(test_of(fact), book, trip)
 }
 
 fn between(least: Int, number: Int, greatest: Int = last_telling_number) -> Kg? {
@@ -237,21 +237,27 @@ test "each failed test with no pair has a line, and no change to a fact that it 
   var seen = Map<Text, Int>()
   for seed in 0..1000 {
     for (book, trip) in [world(seed), world_of_ages(seed), world_with_fixed_loads(seed)] {
-      if not teaching_pairs(book, trip).is_empty() { continue }
+      pairs = teaching_pairs(book, trip)
       failed = ["license", "load"].filter(name => not passes_named(name, book, trip))
-      lines = lesson(book, trip)
-      expect (seed, lines.size) == (seed, failed.size) and not lines.is_empty()
+      unpaired = failed.filter(name => pairs.all(pair => test_of(pair.fact) != name))
 
-      for position, name in failed {
+      // A pair takes four lines, and a blank one parts it from whatever comes next.
+      paragraphs = lesson(book, trip).split_where(text => text.is_empty()).list()
+      sizes = pairs.map(_ => 4) + [unpaired.size].filter(size => size > 0)
+      expect (seed, paragraphs.map(each => each.size)) == (seed, sizes) and not sizes.is_empty()
+
+      lines = paragraphs[paragraphs.size - 1]
+      for position, name in unpaired {
         expect lines[position].starts_with("There is no teaching pair for the {name} test: ")
         named = every_fact(trip).filter(fact => lines[position].contains(words_for(fact)))
         expect (seed, named.filter(fact => can_be_passed(name, book, trip, fact))) == (seed, [])
-        seen.increment(name)
+        seen.increment(if pairs.is_empty() { "{name}" } else { "{name}, after pairs" })
       }
     }
   }
 
   expect seen["license"] > 100 and seen["load"] > 20
+  expect seen["license, after pairs"] > 20 and seen["load, after pairs"] > 20
 }
 
 // Says whether the rulebook puts this requirement on this right, with this code and these
