@@ -35,6 +35,7 @@
 16. No other line, and no category that I'm advised to get, gets me around a medical code on my
     license.
 17. Every restriction code that the rules accept has a limit or a need.
+18. Every test that my trip fails gets a pair, or a true line saying that it has none.
 
 ## Other rules
 - A weight is a whole number of kilograms up to 1,000,000,000. An empty weight is from 1 kg to the
@@ -76,8 +77,8 @@
 - An allowed trip gets pairs for both tests, and any other trip only for the tests that it fails.
   Each fact gives its nearest pair in each direction. Pairs with an allowed side come first, then
   weights before other facts, then the nearest.
-- A trip that no single fact decides gets no pair. When there is no pair at all, `pairs` prints a
-  line for each failed test, the license test's first, which names the facts that it varies.
+- A trip that no single fact decides gets no pair. For each failed test with no pair, `pairs` prints
+  a line that names the facts that it varies, the license test's first.
 - A change gives a fact another value, so leaving out the train limit isn't a change to a towing
   limit.
 - `advise` prints the verdict, and then a section for each failed test, the license test's first.

@@ -37,6 +37,9 @@ the second is a trip. The sample rules are for a classroom, and aren't any count
       - get B96
       - tow another trailer, with a permitted maximum of 1,100 kg
 
+`pairs` gives each failed test a pair, or else a line saying that it has none. If the other test has
+pairs, that line comes after them and one blank line.
+
 `advise` has a section for each failed test. For the license test it lists the easiest *ways*, which
 keep the vehicle and trailer, and may wait, get one category and add circumstances. A line about a
 lighter trailer, or none, may follow them. For the load test it says what to carry where, with the
@@ -212,8 +215,9 @@ tested.
 - That no pair is missing, that each is the nearest for its fact, and their order. A search that
   found no pairs would meet the claims above. They're compared on random rulebooks with a plain
   model, which has its own list of facts and its own ranges for them.
-- That when `pairs` says no one change to the facts it names passes a test, none does. The model
-  tries each of those facts a step at a time, on random rulebooks.
+- That each failed test gets a pair or a line, and that when the line says no one change to the
+  facts it names passes the test, none does. The model tries each of those facts a step at a time,
+  on random rulebooks.
 - That the limit in a pair is one of those that its right sets, and is given with the right code
   and exceptions.
 - That an explanation gives all of a right's reasons, and that explanations and pairs pass those

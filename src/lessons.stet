@@ -11,8 +11,6 @@ import ./wording
 // Returns a trip's teaching pairs as lines of text. It fails when `decide` does.
 pub fn lesson(book: Rulebook, trip: Trip) -> List<Text> {
   found = teaching_pairs(book, trip)
-  if found.is_empty() { return no_pair_lines(decide(book, trip).verdict) }
-
   var lines = List<Text>()
   for position, pair in found {
     if position > 0 { lines.push("") }
@@ -24,14 +22,15 @@ pub fn lesson(book: Rulebook, trip: Trip) -> List<Text> {
     lines.push("   {limit_sentence(book, pair)}")
   }
 
-  lines
+  unpaired = no_pair_lines(decide(book, trip).verdict, found)
+  if not found.is_empty() and not unpaired.is_empty() { lines.push("") }
+  lines + unpaired
 }
 
-// Each line names just the facts that are varied for its test. An allowed trip never gets here,
-// since some load always overloads it.
-fn no_pair_lines(verdict: Verdict) -> List<Text> {
+// Returns a line for each failed test that has no pair, which names just the facts varied for it.
+fn no_pair_lines(verdict: Verdict, found: [Pair]) -> List<Text> {
   var lines = List<Text>()
-  if not verdict.is_covered {
+  if not verdict.is_covered and found.all(pair => pair.fact.is_about_loads()) {
     lines.push(
       "There is no teaching pair for the license test: no one change to a permitted maximum, "
         + "the vehicle's empty weight, the seats, the day of the trip, an issue date or a "
@@ -39,7 +38,7 @@ fn no_pair_lines(verdict: Verdict) -> List<Text> {
     )
   }
 
-  if verdict.is_overloaded {
+  if verdict.is_overloaded and not found.any(pair => pair.fact.is_about_loads()) {
     lines.push(
       "There is no teaching pair for the load test: no one change to a load, a towing limit or "
         + "the brakes passes it."

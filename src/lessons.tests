@@ -137,6 +137,8 @@ test "a pair about a load names the load that it changes, and the limit that it 
          1,500 kg  not covered by the license
          1,501 kg  not covered by the license, and overloaded
        On any license, the loaded vehicle must be within its permitted maximum.
+
+    {no_license_pair}
     """
 }
 
