@@ -1,13 +1,7 @@
 # Notes
 
 ## Open questions
-- What should `advise` say when the fixed load alone fails the load test? The ticket for `fixed_kg`
-  has loads advised for the same trips as before, but there any loads would break rule 10 or 13. So
-  none are advised, and the line is "No load passes the load test: even with only the fixed load,
-  the trip is overloaded." Is that the wording you want?
-- Should the license advice still offer another trailer, or leaving the trailer behind, when the
-  trailer has a fixed load? It does, since rules 12 and 14 say that it can't change. So rule 13 is
-  taken to be about the loads advised.
+None.
 
 ## Rules that must always hold
 1. A weight limit is exact to the kilogram, and its boundary is included or excluded as the table
@@ -29,9 +23,9 @@
 11. No less would do: every way is listed or has an easier one listed, and no loading that passes
     and keeps the fixed load in place leaves less behind.
 12. My loads never change the license advice, and my license never changes the load advice.
-13. Advice never moves my fixed load, or leaves it behind.
+13. The loads advised never move my fixed load, or leave it behind.
 14. Marking load as fixed never changes a verdict, or the license advice.
-15. A trip with no fixed load gets the same answers as it did before there was `fixed_kg`.
+15. A trip with no fixed load gets the same answers as it would if there were no `fixed_kg`.
 16. No other line, and no category that I'm advised to get, gets me around a medical code on my
     license.
 17. Every restriction code that the rules accept has a limit or a need.
@@ -97,9 +91,11 @@
 - After the ways comes the greatest lower permitted maximum for the trailer, down to 1 kg, that
   passes the license test with nothing else changed, even if it's below this trailer's empty weight.
   Failing that, the advice is to leave the trailer behind, if the vehicle alone passes. Neither is a
-  way, and neither says anything about the load test.
+  way, and neither says anything about the load test. Both are offered even if the trailer has a
+  fixed load.
 - Load advice is for the trip's own vehicle and trailer. Load that isn't fixed may move between them
   or stay behind. It leaves as little behind as possible, and then keeps the vehicle's load nearest
   to what it was. Each figure is a whole load, with its fixed part.
 - If no load passes, the advice blames the trailer if it's too heavy even when both are empty, and
-  otherwise the fixed load.
+  otherwise the fixed load: "even with only the fixed load, the trip is overloaded." It gives no
+  loads.

@@ -227,8 +227,8 @@ tested.
   unbraked figure there.
 - The order of the ways, and of a way's steps.
 - That marking load as fixed changes no explanation.
-- That a trip with no fixed load gets the answers that it got before there was `fixed_kg`. The
-  earlier tests and their random trips have none, and expect what they did.
+- That a trip with no fixed load gets the answers that it would if there were no `fixed_kg`. Most
+  tests and their random trips have none.
 - That closing a category changes no explanation and no pair.
 - That valid input never makes the library crash or run forever.
 - Reading the files, limits included, and the command's exit codes.

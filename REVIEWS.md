@@ -1,5 +1,8 @@
 # Reviews
 
+The owner has decided all twelve cases below. Cases 5, 7, 8, 9 and 12 were faults, and are mended.
+The others, and the two questions that were open in NOTES.md, are settled as the program has them.
+
 ## 2027-01-08, at 6234b9f (after `fixed_kg`)
 
 **No bug found.**
