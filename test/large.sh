@@ -122,3 +122,43 @@ code=0
 [ $code = 1 ]
 [ "$(grep '^  - ' out)" = '  - wait until 1518-01-01, get C
   - wait until 1520-06-01, get C-old' ]
+
+# A license of 100 lines, each with a medical code of its own, and no braked limit. The only way is
+# to have all that the codes need, since no new category sheds one.
+codes='"0": {"meaning": "", "medical": true, "needs": ["aid 0"]}'
+license='{"category": "B", "issued": "2020-01-01", "codes": ["0"]}'
+i=1
+while [ $i -lt 100 ]; do
+  codes="$codes, \"$i\": {\"meaning\": \"\", \"medical\": true, \"needs\": [\"aid $i\"]}"
+  license="$license, {\"category\": \"B\", \"issued\": \"2020-01-01\", \"codes\": [\"$i\"]}"
+  i=$((i + 1))
+done
+
+cat > rules.json <<END
+{"categories": {"B": {"min_age": 17, "vehicle": [], "trailers": [[]]}}, "codes": {$codes}}
+END
+
+cat > trip.json <<END
+{
+  "date": "2027-01-08",
+  "driver": {"born": "2000-01-01", "license": [$license]},
+  "vehicle": {"max_kg": $top, "empty_kg": 1, "load_kg": 0, "passenger_seats": 2,
+    "tows_unbraked_kg": $((top - 1))},
+  "trailer": {"max_kg": $top, "empty_kg": $top, "load_kg": 0, "has_brakes": true}
+}
+END
+
+code=0
+"$PROGRAM" check rules.json trip.json > out || code=$?
+[ $code = 1 ]
+[ "$(grep -c 'NO  by code' out)" = 100 ]
+
+code=0
+"$PROGRAM" advise rules.json trip.json > out || code=$?
+[ $code = 1 ]
+[ "$(grep -c '^  - ' out)" = 1 ]
+[ "$(grep -o 'have "aid' out | wc -l)" -eq 100 ]
+
+"$PROGRAM" pairs rules.json trip.json > out
+grep -qF 'a trailer with brakes (now 999,999,999 kg)' out
+tail -n 1 out | grep -qF 'There is no teaching pair for the license test'
