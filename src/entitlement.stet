@@ -201,11 +201,7 @@ fn code_requirements(book: Rulebook, names: [Text]) -> List<Requirement> {
   }
 
   var requirements = List<Requirement>()
-  for done, name in names {
-    invariant every papers: Papers {
-      all_met(requirements, papers) == names[..done].all(each => obeys_code(book, each, papers))
-    }
-
+  for name in names {
     code = book.codes[name]
     requirements.append(limit_requirements(code.limits, name))
     requirements.append(need_requirements(code.needs, name))

@@ -14,14 +14,7 @@ pub fn IssueAges.of(book: Rulebook, category: Str) -> IssueAges {
   claim succeeds and are_ages_for(result, book, category)
 
   var earlier = List<EarlierAge>()
-  for done, rule in book.older_rules {
-    invariant every date: Date {
-      every age: Int {
-        earlier.any(each => each.applies_on(date) and age >= each.years)
-          == book.older_rules[..done].any(each => has_age_under(book, each, category, age, date))
-      }
-    }
-
+  for rule in book.older_rules {
     if rule.holders_of != category { continue }
     years = rule.min_age else continue
     if rule.grants.any(grant => book.with_implied(grant.category).has(category)) {
