@@ -170,8 +170,8 @@ tested.
   only for a driver who got its category in its period, and was old enough then.
 - Each reason why a right covers a trip is a true rule: any other trip that the right covers meets
   it too, or meets an exception that is named with it. A vehicle alone needn't meet one that is
-  marked `is_for_towing`, as those from a trailer option are. The words "when towing" are only
-  tested.
+  marked `is_for_towing`, as those from a trailer option are. That no other is so marked, and the
+  words "when towing", are only tested.
 - Every code in a rulebook has a limit or a need. `Rulebook.new` refuses its input exactly when a
   code has neither, or it uses a category or a code that it doesn't define.
 - `decide`, `teaching_pairs` and `advise` refuse a trip exactly when it has a category or a code that
@@ -180,7 +180,8 @@ tested.
 **Teaching pairs**
 
 - Both examples are the given trip with at most one fact changed, the same fact in each. They're
-  one kilogram, seat or day apart, or a yes against a no. `fixed_kg` is never changed.
+  one kilogram, seat or day apart, or a yes against a no. `fixed_kg` is never changed. A braked
+  limit that was left out may be written in, at the figure that applied.
 - They get different verdicts. The search checks this on every call, and drops any that don't.
 - Just one of them meets the limit that the pair names. If the pair names a right, the driver has
   it, and it covers only that example.
