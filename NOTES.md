@@ -6,30 +6,27 @@ None.
 ## Rules that must always hold
 1. A weight limit is exact to the kilogram, and its boundary is included or excluded as the table
    says.
-2. Loading or unloading never changes what a license covers, or which category a combination needs.
+2. Loading, unloading or marking load as fixed never changes what my license covers, which category
+   a combination needs, or the license advice. Marking it never changes a verdict either, and my
+   license never changes the load advice.
 3. I'm never told that I may drive something that is overloaded, whatever license I hold.
 4. I'm told that my license covers a trip exactly when one of my rights covers all of it: the
    vehicle, the trailer, my age and every restriction code.
-5. An older rule protects only licenses issued in its period, and never takes a right away.
-6. The two examples of a teaching pair differ in one fact, and get two different verdicts.
-7. A pair never moves an issue date back to before the driver was first old enough for that
-   category, by the age that the license test uses.
-8. An older rule gives me nothing through a category that I was too young for when it was issued,
-   in a verdict or in either example of a pair.
-9. If I'm told that no one change to the facts named passes a test, no valid trip with just one of
-   them changed passes it.
-10. If I follow any listed way, and carry any loads advised, `check` says allowed, unless I was told
+5. No other line, and no category that I'm advised to get, gets me around a medical code on my
+   license.
+6. Every restriction code that the rules accept has a limit or a need.
+7. An older rule never takes a right away. It protects only a category that was issued in its
+   period, when I was old enough for it, whether in a verdict or in either example of a pair.
+8. The two examples of a teaching pair differ in one fact, and get two different verdicts.
+9. A pair never moves an issue date back to before I was first old enough for that category, by the
+   age that the license test uses.
+10. Every test that my trip fails gets a pair, or a line saying that it has none. That line is true:
+    no valid trip that changes just one of the facts that it names passes the test.
+11. If I follow any listed way, and carry any loads advised, `check` says allowed, unless I was told
     that no load passes.
-11. No less would do: every way is listed or has an easier one listed, and no loading that passes
+12. No less would do: every way is listed or has an easier one listed, and no loading that passes
     and keeps the fixed load in place leaves less behind.
-12. My loads never change the license advice, and my license never changes the load advice.
 13. The loads advised never move my fixed load, or leave it behind.
-14. Marking load as fixed never changes a verdict, or the license advice.
-15. A trip with no fixed load gets the same answers as it would if there were no `fixed_kg`.
-16. No other line, and no category that I'm advised to get, gets me around a medical code on my
-    license.
-17. Every restriction code that the rules accept has a limit or a need.
-18. Every test that my trip fails gets a pair, or a true line saying that it has none.
 
 ## Other rules
 - A weight is a whole number of kilograms up to 1,000,000,000. An empty weight is from 1 kg to the
