@@ -1,16 +1,15 @@
 import ./advice { advise }
 import ./rulebook { Rulebook }
-import ./samples { classroom, horse_trip, horsebox_trip, line, trip_by }
+import ./samples { classroom, horse_trip, horsebox_trip, line, trip_by, trip_of, van }
 import ./trip { Kg, Trailer, Trip, Vehicle }
 
 fn advised(trip: Trip, book: Rulebook = classroom()) -> Text {
   advice_lines(advise(book, trip), trip.date).join("\n")
 }
 
-fn student(category: Str, max_kg: Kg, empty_kg: Kg, load_kg: Kg) -> Trip {
-  var trip = trip_by("2001-05-20", line(category, "2019-09-02"), 3500)
-  trip.vehicle = Vehicle { ..trip.vehicle, max_kg, empty_kg, load_kg }
-  trip
+fn student(category: Str, max_kg: Kg, empty_kg: Kg, load_kg: Kg, towed: Trailer? = none) -> Trip {
+  vehicle = Vehicle { ..van(3500), max_kg, empty_kg, load_kg }
+  trip_of([line(category, "2019-09-02")], vehicle, towed, born: "2001-05-20")
 }
 
 fn braked(max_kg: Kg, empty_kg: Kg, load_kg: Kg) -> Trailer {
@@ -18,7 +17,7 @@ fn braked(max_kg: Kg, empty_kg: Kg, load_kg: Kg) -> Trailer {
 }
 
 test "a van and a caravan need BE or a lighter trailer, and never BE-old" {
-  expect advised(Trip { ..student("B", 3500, 2200, 300), trailer: braked(1500, 1200, 100) }) == """
+  expect advised(student("B", 3500, 2200, 300, braked(1500, 1200, 100))) == """
     Verdict: not covered by the license
 
     Unloading won't pass the license test. Any one of these will:
@@ -28,8 +27,7 @@ test "a van and a caravan need BE or a lighter trailer, and never BE-old" {
 }
 
 test "an allowed trip gets only its verdict" {
-  expect advised(Trip { ..student("BE", 3500, 2200, 1300), trailer: braked(1500, 1200, 300) })
-    == "Verdict: allowed"
+  expect advised(student("BE", 3500, 2200, 1300, braked(1500, 1200, 300))) == "Verdict: allowed"
 }
 
 test "getting a category again sheds its code, and the driver's code stays" {
@@ -98,7 +96,7 @@ test "a kept right may allow a lighter trailer, and moving load may leave nothin
 }
 
 test "a trip that is only overloaded gets only the load's section" {
-  var trip = student("BE", 2400, 1750, 800)
+  var trip = student("BE", 2400, 1750, 800, braked(2000, 700, 1000))
   trip.vehicle = Vehicle {
     ..trip.vehicle,
     passenger_seats: 4,
@@ -106,7 +104,6 @@ test "a trip that is only overloaded gets only the load's section" {
     train_max_kg: 4200,
   }
 
-  trip.trailer = braked(2000, 700, 1000)
   expect advised(trip) == """
     Verdict: overloaded
 
@@ -129,7 +126,7 @@ test "each section says so if nothing passes its test" {
 }
 
 test "another trailer is listed even if there's no way" {
-  expect advised(Trip { ..student("B", 3500, 2200, 0), trailer: braked(3501, 1200, 0) }) == """
+  expect advised(student("B", 3500, 2200, 0, braked(3501, 1200, 0))) == """
     Verdict: not covered by the license
 
     Unloading won't pass the license test. Any one of these will:
@@ -148,9 +145,8 @@ test "a way may wait for an earlier age's period, and the trailer may have to st
       "issued_before": "2028-06-01", "min_age": 17, "grants": [\{"category": "T"}]}]}
     """)
 
-  var trip = trip_by("2009-04-10", line("B1", "2025-05-02"), 3500)
-  trip.trailer = Trailer { max_kg: 200, empty_kg: 80, load_kg: 50, has_brakes: false }
-  trip.vehicle = Vehicle {
+  towed = Trailer { max_kg: 200, empty_kg: 80, load_kg: 50, has_brakes: false }
+  vehicle = Vehicle {
     max_kg: 550,
     empty_kg: 400,
     load_kg: 100,
@@ -159,6 +155,7 @@ test "a way may wait for an earlier age's period, and the trailer may have to st
     tows_unbraked_kg: 200,
   }
 
+  trip = trip_of([line("B1", "2025-05-02")], vehicle, towed, born: "2009-04-10")
   expect advised(trip, book) == """
     Verdict: not covered by the license
 

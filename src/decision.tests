@@ -1,4 +1,4 @@
-import ./samples { classroom, classroom_rules, day, line, trailer, trip_of, van }
+import ./samples { classroom, classroom_with_older_rule, line, trailer, trip_of, van }
 import ./trip { LicenseLine, Trailer, Vehicle }
 
 fn verdict(take license: List<LicenseLine>, vehicle: Vehicle, towed: Trailer? = none) -> Verdict {
@@ -7,10 +7,7 @@ fn verdict(take license: List<LicenseLine>, vehicle: Vehicle, towed: Trailer? = 
 
 // The verdict for a driver who was born on one day, and drives a lorry on another.
 fn lorry_verdict(book: Rulebook, born: Str, issued: Str, date: Str, max_kg: u16) -> Verdict {
-  var trip = trip_of([line("C", issued)], van(max_kg))
-  trip.driver.born = day(born)
-  trip.date = day(date)
-  decide(book, trip).verdict
+  decide(book, trip_of([line("C", issued)], van(max_kg), born: born, date: date)).verdict
 }
 
 test "B covers a light trailer, or a light combination" {
@@ -79,11 +76,11 @@ test "a kept right has the older rule's codes, unless the driver earned it too" 
 }
 
 test "an older rule can have a first day, and keep a lower age" {
-  rule = """
-    "older_rules": [\{"name": "young lorry drivers", "holders_of": "C", "min_age": 18,
-      "issued_from": "2026-03-01", "issued_before": "2026-09-01", "grants": [\{"category": "C"}]},
-    """
-  book = Rulebook.parse(classroom_rules.replace(`"older_rules": [`, rule))
+  book = classroom_with_older_rule("""
+    \{"name": "young lorry drivers", "holders_of": "C", "min_age": 18,
+      "issued_from": "2026-03-01", "issued_before": "2026-09-01", "grants": [\{"category": "C"}]}
+    """)
+
   verdicts = ["2026-02-28", "2026-03-01", "2026-08-31", "2026-09-01"].map(
     issued => lorry_verdict(book, "2008-01-01", issued, "2027-01-08", 8000)
   )

@@ -1,6 +1,6 @@
 import ./samples {
-  classroom, classroom_rules, classroom_where_b_tows, day, horse_trip, horsebox_trip, line, trailer,
-  trip_of, van,
+  classroom, classroom_rules, classroom_where_b_tows, classroom_with_older_rule, day, horse_trip,
+  horsebox_trip, line, trailer, trip_of, van,
 }
 import ./trip { Trailer, Vehicle }
 
@@ -94,11 +94,11 @@ test "an older rule that the driver missed is named once, however many of its ri
 }
 
 test "a kept right shows both ends of its period, its own age, and its code's needs" {
-  rule = """
-    "older_rules": [\{"name": "young drivers", "holders_of": "B", "min_age": 16,
-      "issued_from": "2020-06-01", "issued_before": "2020-06-02", "grants": [\{"category": "C"}]},
-    """
-  book = Rulebook.parse(classroom_rules.replace(`"older_rules": [`, rule))
+  book = classroom_with_older_rule("""
+    \{"name": "young drivers", "holders_of": "B", "min_age": 16,
+      "issued_from": "2020-06-01", "issued_before": "2020-06-02", "grants": [\{"category": "C"}]}
+    """)
+
   var trip = trip_of([line("D1", "1999-09-09"), line("B", codes: ["01"])], van(8000))
   trip.circumstances.add("glasses")
   expect explain(book, trip).join("\n").contains("""
@@ -129,11 +129,11 @@ test "today's right is named before a kept one, wherever its line is" {
 }
 
 test "each older rule that the driver missed is named" {
-  rule = """
-    "older_rules": [\{"name": "the sixties", "holders_of": "B", "issued_before": "1970-01-01",
-      "grants": [\{"category": "C"}]},
-    """
-  book = Rulebook.parse(classroom_rules.replace(`"older_rules": [`, rule))
+  book = classroom_with_older_rule("""
+    \{"name": "the sixties", "holders_of": "B", "issued_before": "1970-01-01",
+      "grants": [\{"category": "C"}]}
+    """)
+
   text = explain(book, trip_of([line("B")], van(7500))).join("\n")
   expect text.count("the sixties)") == 1 and text.count("before 1997)") == 1
 }

@@ -42,7 +42,7 @@ const no_license_pair = "There is no teaching pair for the license test: no one 
 const no_load_pair = "There is no teaching pair for the load test: no one change to a load, a towing limit or the brakes passes it."
 
 fn towing_on_b(vehicle: Vehicle, towed: Trailer) -> Trip {
-  Trip { ..trip_by("1985-03-01", line("B", "2005-01-01"), 3500), vehicle, trailer: towed }
+  trip_of([line("B", "2005-01-01")], vehicle, towed, born: "1985-03-01")
 }
 
 test "a trip with no pair is told only about the facts that its failed test varies" {

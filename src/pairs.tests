@@ -1,4 +1,4 @@
-import ./samples { classroom, classroom_rules, day, line, trailer, trip_of, van }
+import ./samples { classroom, classroom_with_older_rule, day, line, trailer, trip_of, van }
 import ./trip { Driver, Trailer, Vehicle }
 
 // Each pair as its fact, the value within the limit, and the value beyond it.
@@ -47,8 +47,7 @@ test "an overloaded trip shows only the load test" {
 }
 
 test "a birthday or a circumstance can decide" {
-  var young = trip_of([line("C", "2026-06-01")], van(8000))
-  young.driver.born = day("2008-02-29")
+  young = trip_of([line("C", "2026-06-01")], van(8000), born: "2008-02-29")
   expect summary(young).has(days(:date, "2029-03-01", "2029-02-28"))
 
   expect summary(trip_of([line("B", codes: ["78"])], van(3500)))
@@ -77,13 +76,12 @@ test "there is no pair if no one limit decides" {
 }
 
 test "a young driver who just missed an older rule's lower age gets a pair at its end" {
-  rule = """
-    "older_rules": [\{"name": "young lorry drivers", "holders_of": "C", "min_age": 18,
-      "issued_before": "2026-09-01", "grants": [\{"category": "C"}]},
-    """
-  book = Rulebook.parse(classroom_rules.replace(`"older_rules": [`, rule))
-  var young = trip_of([line("C", "2026-10-01")], van(8000))
-  young.driver.born = day("2008-01-01")
+  book = classroom_with_older_rule("""
+    \{"name": "young lorry drivers", "holders_of": "C", "min_age": 18,
+      "issued_before": "2026-09-01", "grants": [\{"category": "C"}]}
+    """)
+
+  young = trip_of([line("C", "2026-10-01")], van(8000), born: "2008-01-01")
   expect summary(young, book).has(days(:issued(0), "2026-08-31", "2026-09-01"))
 }
 

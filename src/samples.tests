@@ -14,6 +14,12 @@ pub fn classroom_where_b_tows(options: Str) -> Rulebook {
   )
 }
 
+// The classroom's rules, with one more older rule ahead of the others. It's given as JSON.
+pub fn classroom_with_older_rule(rule: Str) -> Rulebook {
+  list_start = `"older_rules": [`
+  Rulebook.parse(classroom_rules.replace(list_start, "{list_start}{rule},"))
+}
+
 pub const horsebox: [u8] = embed "../examples/horsebox.json"
 
 // A holder of B, with a car of 2,400 kg and an empty, braked horsebox of 1,300 kg.
@@ -42,21 +48,20 @@ pub fn trailer(max_kg: Kg) -> Trailer {
   Trailer { max_kg, empty_kg: 300, load_kg: 0, has_brakes: true }
 }
 
-// A trip by a driver who is old enough for every category.
-pub fn trip_of(take license: List<LicenseLine>, vehicle: Vehicle, towed: Trailer? = none) -> Trip {
-  Trip {
-    date: day("2027-01-08"),
-    driver: Driver { born: day("1970-03-15"), license },
-    vehicle,
-    trailer: towed,
-  }
+// Unless `born` says otherwise, the driver is old enough for every category.
+pub fn trip_of(
+  take license: List<LicenseLine>,
+  vehicle: Vehicle,
+  towed: Trailer? = none,
+  born: Str = "1970-03-15",
+  date: Str = "2027-01-08",
+) -> Trip {
+  Trip { date: day(date), driver: Driver { born: day(born), license }, vehicle, trailer: towed }
 }
 
 // A trip with no trailer, by a driver who has one line on the license.
 pub fn trip_by(born: Str, take held: LicenseLine, max_kg: Kg) -> Trip {
-  var trip = trip_of([held], van(max_kg))
-  trip.driver.born = day(born)
-  trip
+  trip_of([held], van(max_kg), born: born)
 }
 
 // A car with 160 kg of people and 160 kg of luggage, and a horse in a horsebox. Together they weigh
@@ -74,9 +79,7 @@ pub fn horse_trip(train_max_kg: Kg) -> Trip {
   }
 
   towed = Trailer { max_kg: 1800, empty_kg: 1000, load_kg: 550, fixed_kg: 550, has_brakes: true }
-  var trip = trip_of([line("BE", "2020-01-01")], car, towed)
-  trip.driver.born = day("2001-05-20")
-  trip
+  trip_of([line("BE", "2020-01-01")], car, towed, born: "2001-05-20")
 }
 
 // B is issued at 17, and used to come with C1.

@@ -53,18 +53,6 @@ test "the listed checks agree with the load test" (vehicle: Vehicle, towed: Trai
   expect is_within_limits(vehicle, towed) == broken_rules(vehicle, towed).is_empty()
 }
 
-fn without_braked_limit(vehicle: Vehicle) -> Vehicle {
-  Vehicle {
-    max_kg: vehicle.max_kg,
-    empty_kg: vehicle.empty_kg,
-    load_kg: vehicle.load_kg,
-    fixed_kg: vehicle.fixed_kg,
-    passenger_seats: vehicle.passenger_seats,
-    tows_unbraked_kg: vehicle.tows_unbraked_kg,
-    train_max_kg: vehicle.train_max_kg,
-  }
-}
-
 test "a trip with no braked limit, read or built, is answered as if it had the unbraked one" {
   set_time_limit(120s)
   var towing_braked = 0
@@ -72,7 +60,7 @@ test "a trip with no braked limit, read or built, is answered as if it had the u
     (book, trip) = world_with_fixed_loads(seed)
     figure = trip.vehicle.tows_unbraked_kg
     written = Trip { ..trip, vehicle: Vehicle { ..trip.vehicle, tows_braked_kg: figure } }
-    left_out = Trip { ..trip, vehicle: without_braked_limit(trip.vehicle) }
+    left_out = Trip { ..trip, vehicle: Vehicle { ..trip.vehicle, tows_braked_kg: none } }
     expect Trip.parse(json.encode(written).replace("\"tows_braked_kg\":{figure},", "")) == left_out
 
     expect (seed, explain(book, left_out)) == (seed, explain(book, written))
