@@ -1,8 +1,6 @@
-import ./easiest { followed }
 import ./explanation { explain }
 import ./lessons { lesson }
-import ./loading { loaded }
-import ./model { medical_codes_on_lines, model_verdict }
+import ./model { followed, loaded, medical_codes_on_lines, model_verdict }
 import ./samples { classroom, day, line, trailer, trip_of, van }
 import ./worlds { world, world_of_learners, world_with_fixed_loads }
 

@@ -1,9 +1,9 @@
 // The model here tries every day, category and set of circumstances, and calls none of the
 // library's logic.
 import time { Date }
-import ./model { is_covered, leads_to, may_be_issued }
+import ./model { followed, is_covered, leads_to, may_be_issued }
 import ./samples { classroom, classroom_rules, line, trailer, trip_of, van }
-import ./trip { LicenseLine, Trip }
+import ./trip { Trip }
 import ./worlds { circumstances, last_telling_day, world, world_of_learners }
 
 fn categories_to_get(book: Rulebook, trip: Trip) -> List<Text> {
@@ -32,17 +32,6 @@ test "categories that imply each other are both advised" {
   expect categories_to_get(book, trip_of([line("B")], van(3500), trailer(1500))) == ["B96", "BE"]
 }
 
-pub fn followed(trip: Trip, way: Way) -> Trip {
-  var changed = trip
-  changed.date = way.date
-  if way.category is some(category) {
-    changed.driver.license.push(LicenseLine { category, issued: way.date })
-  }
-
-  for name in way.circumstances { changed.circumstances.add(name) }
-  changed
-}
-
 fn passes(book: Rulebook, trip: Trip, way: Way) -> Bool {
   if way.category is some(name) {
     if book.categories[name].closed { return false }
@@ -67,7 +56,7 @@ fn days_from(start: Date) -> List<Date> {
   start.through(last_telling_day).filter(date => 57 <= date.day_of_year() <= 63)
 }
 
-pub fn model_ways(book: Rulebook, trip: Trip) -> List<Way> {
+fn model_ways(book: Rulebook, trip: Trip) -> List<Way> {
   var categories: List<Text?> = [none], choices: List<List<Text>> = [[]]
   for name, _ in book.categories { categories.push(name) }
   for name in circumstances { choices = choices + choices.map(chosen => chosen + [name]) }

@@ -1,4 +1,4 @@
-import ./model { is_overloaded }
+import ./model { is_overloaded, loaded }
 import ./samples { trailer, van }
 import ./trip { Trip, max_weight }
 import ./worlds { world, world_with_fixed_loads }
@@ -51,7 +51,7 @@ test "fixed load may fill each limit, and a kilogram more can't be carried" {
 }
 
 // Tries every way to share out the load that isn't fixed.
-pub fn model_loading(trip: Trip) -> Loading? {
+fn model_loading(trip: Trip) -> Loading? {
   total = trip.vehicle.load_kg + (trip.trailer?.load_kg else 0)
   var passing = List<Loading>()
   for front in trip.vehicle.fixed_kg..=total {
@@ -66,16 +66,6 @@ pub fn model_loading(trip: Trip) -> Loading? {
   }
 
   passing.min_by(each => (each.left_behind_kg, (each.vehicle_kg - trip.vehicle.load_kg).abs()))
-}
-
-pub fn loaded(trip: Trip, loading: Loading) -> Trip {
-  var changed = trip
-  changed.vehicle.load_kg = loading.vehicle_kg
-  if edit changed.trailer is some(towed) {
-    towed.load_kg = loading.trailer_kg else panic("a trailer is given a load")
-  }
-
-  changed
 }
 
 test "the loading is the best of all that pass" {

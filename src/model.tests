@@ -4,8 +4,10 @@ import time { Date }
 import ./decision { Verdict, decide }
 import ./explanation { explain }
 import ./limits { Limit, Measure }
+import ./loading { Loading }
 import ./rulebook { Rulebook }
-import ./trip { Trip }
+import ./trip { LicenseLine, Trip }
+import ./ways { Way }
 import ./worlds { world, world_of_ages }
 
 fn amount(measure: Measure, trip: Trip) -> Int {
@@ -117,6 +119,29 @@ pub fn model_verdict(book: Rulebook, trip: Trip) -> Verdict {
     (false, false) => :not_covered
     (false, true) => :not_covered_and_overloaded
   }
+}
+
+// The trip once a way has been followed.
+pub fn followed(trip: Trip, way: Way) -> Trip {
+  var changed = trip
+  changed.date = way.date
+  if way.category is some(category) {
+    changed.driver.license.push(LicenseLine { category, issued: way.date })
+  }
+
+  for name in way.circumstances { changed.circumstances.add(name) }
+  changed
+}
+
+// The trip with other loads.
+pub fn loaded(trip: Trip, loading: Loading) -> Trip {
+  var changed = trip
+  changed.vehicle.load_kg = loading.vehicle_kg
+  if edit changed.trailer is some(towed) {
+    towed.load_kg = loading.trailer_kg else panic("a trailer is given a load")
+  }
+
+  changed
 }
 
 test "verdicts match the model's, and each explanation supports its verdict" {

@@ -42,7 +42,7 @@ test "there's no advice if the vehicle alone fails too, or has no trailer" {
 }
 
 // Tries each lower permitted maximum in turn.
-pub fn model_trailer_advice(book: Rulebook, trip: Trip) -> TrailerAdvice? {
+fn model_trailer_advice(book: Rulebook, trip: Trip) -> TrailerAdvice? {
   towed = try trip.trailer
   for max_kg in reverse 1..towed.max_kg {
     lighter = Trailer { ..towed, max_kg, empty_kg: 1 }
