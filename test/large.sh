@@ -1,9 +1,13 @@
 #!/bin/sh
-# Runs each command on a rulebook that is far larger than any country's: 1,000 categories in one
-# chain of implications, each a kilogram heavier than the last, up to the largest weight.
+# Runs each command on three rulebooks that are far larger than any country's: one has 1,000
+# categories, one has 1,000 earlier ages, and one has 100 medical codes.
 set -eu
+. "$(dirname "$0")/expect.sh"
 
 top=1000000000
+
+# The first rulebook has 1,000 categories in one chain of implications, each a kilogram heavier than
+# the last, up to the largest weight.
 {
   printf '{"categories": {"K0": {"min_age": 0, "vehicle": ["vehicle_max <= %s"]}' $((top - 1000))
   i=1
@@ -23,12 +27,12 @@ cat > trip.json <<END
 }
 END
 
-"$PROGRAM" check rules.json trip.json > out
+expect_exit 0 "$PROGRAM" check rules.json trip.json
 grep -qx 'Verdict: allowed' out
 
-"$PROGRAM" pairs rules.json trip.json > out
-grep -qF '999,999,999 kg  allowed' out
-grep -qF '1,000,000,000 kg  not covered by the license' out
+expect_exit 0 "$PROGRAM" pairs rules.json trip.json
+expect_text out '999,999,999 kg  allowed'
+expect_text out '1,000,000,000 kg  not covered by the license'
 
 # With no license, K500 is the least that would do, and K512 the least that needs no wait.
 cat > trip.json <<END
@@ -39,12 +43,10 @@ cat > trip.json <<END
 }
 END
 
-code=0
-"$PROGRAM" advise rules.json trip.json > out || code=$?
-[ $code = 1 ]
+expect_exit 1 "$PROGRAM" advise rules.json trip.json
 [ "$(grep '^  - ' out)" = '  - get K512
   - wait until 0244-01-01, get K500' ]
-grep -qF 'carry 999,999,499 kg in the vehicle, leaving 501 kg behind.' out
+expect_text out 'carry 999,999,499 kg in the vehicle, leaving 501 kg behind.'
 
 # The heaviest loads, with all that the plates allow marked as fixed, and then a kilogram more.
 write_fixed_trip() {
@@ -60,22 +62,17 @@ END
 }
 
 write_fixed_trip $((top - 1))
-code=0
-"$PROGRAM" advise rules.json trip.json > out || code=$?
-[ $code = 1 ]
-grep -qF '999,999,999 kg in the vehicle and 999,999,999 kg on the trailer, leaving 2 kg' out
+expect_exit 1 "$PROGRAM" advise rules.json trip.json
+expect_text out '999,999,999 kg in the vehicle and 999,999,999 kg on the trailer, leaving 2 kg'
 
 write_fixed_trip $top
-code=0
-"$PROGRAM" advise rules.json trip.json > out || code=$?
-[ $code = 1 ]
-grep -qF 'No load passes the load test: even with only the fixed load' out
+expect_exit 1 "$PROGRAM" advise rules.json trip.json
+expect_text out 'No load passes the load test: even with only the fixed load'
 
-"$PROGRAM" pairs rules.json trip.json > out
-grep -qF 'There is no teaching pair for the load test' out
+expect_exit 0 "$PROGRAM" pairs rules.json trip.json
+expect_text out 'There is no teaching pair for the load test'
 
-# A large rulebook again, with 1,000 earlier ages for one category: 18 in each even year, and 20 in
-# each odd one.
+# The second has 1,000 earlier ages for one category: 18 in each even year, and 20 in each odd one.
 {
   printf '{"categories": {"C": {"min_age": 21, "vehicle": ["vehicle_max <= 1000"]},'
   printf '"C-old": {"min_age": 21, "vehicle": []}}, "older_rules": ['
@@ -98,15 +95,13 @@ cat > trip.json <<END
 }
 END
 
-code=0
-"$PROGRAM" check rules.json trip.json > out || code=$?
-[ $code = 1 ]
+expect_exit 1 "$PROGRAM" check rules.json trip.json
 grep -qx 'Verdict: not covered by the license' out
-grep -qF 'old enough for C when it was issued: 19 against 20' out
+expect_text out 'old enough for C when it was issued: 19 against 20'
 
-"$PROGRAM" pairs rules.json trip.json > out
-grep -qF '1518-12-31  allowed' out
-grep -qF '1520-01-01  allowed' out
+expect_exit 0 "$PROGRAM" pairs rules.json trip.json
+expect_text out '1518-12-31  allowed'
+expect_text out '1520-01-01  allowed'
 
 # This driver turns 18 in a year that asks for 20, and so has to wait for the next.
 cat > trip.json <<END
@@ -117,14 +112,12 @@ cat > trip.json <<END
 }
 END
 
-code=0
-"$PROGRAM" advise rules.json trip.json > out || code=$?
-[ $code = 1 ]
+expect_exit 1 "$PROGRAM" advise rules.json trip.json
 [ "$(grep '^  - ' out)" = '  - wait until 1518-01-01, get C
   - wait until 1520-06-01, get C-old' ]
 
-# A license of 100 lines, each with a medical code of its own, and no braked limit. The only way is
-# to have all that the codes need, since no new category sheds one.
+# The third has 100 medical codes, each on a license line of its own, and the vehicle has no braked
+# limit. The only way is to have all that the codes need, since no new category sheds one.
 codes='"0": {"meaning": "", "medical": true, "needs": ["aid 0"]}'
 license='{"category": "B", "issued": "2020-01-01", "codes": ["0"]}'
 i=1
@@ -148,17 +141,13 @@ cat > trip.json <<END
 }
 END
 
-code=0
-"$PROGRAM" check rules.json trip.json > out || code=$?
-[ $code = 1 ]
+expect_exit 1 "$PROGRAM" check rules.json trip.json
 [ "$(grep -c 'NO  by code' out)" = 100 ]
 
-code=0
-"$PROGRAM" advise rules.json trip.json > out || code=$?
-[ $code = 1 ]
+expect_exit 1 "$PROGRAM" advise rules.json trip.json
 [ "$(grep -c '^  - ' out)" = 1 ]
 [ "$(grep -o 'have "aid' out | wc -l)" -eq 100 ]
 
-"$PROGRAM" pairs rules.json trip.json > out
-grep -qF 'a trailer with brakes (now 999,999,999 kg)' out
+expect_exit 0 "$PROGRAM" pairs rules.json trip.json
+expect_text out 'a trailer with brakes (now 999,999,999 kg)'
 tail -n 1 out | grep -qF 'There is no teaching pair for the license test'
