@@ -217,3 +217,12 @@ test "if no load passes, the fixed load is blamed unless the empty trailer is to
   alone.vehicle.fixed_kg = 651
   expect advised(alone) == overloaded(fixed)
 }
+
+test "a trailer without brakes is loaded to the unbraked limit" {
+  var trip = horsebox_trip()
+  trip.driver.license[0].category = "BE"
+  trip.trailer = Trailer { max_kg: 1300, empty_kg: 700, load_kg: 600, has_brakes: false }
+  expect advised(trip) == overloaded(
+    "To pass the load test, carry 650 kg in the vehicle and 50 kg on the trailer, leaving 100 kg behind."
+  )
+}

@@ -1,6 +1,6 @@
 import ./samples {
   classroom, classroom_rules, classroom_where_b_tows, classroom_with_older_rule, day, horse_trip,
-  horsebox_trip, line, trailer, trip_of, van,
+  horsebox, horsebox_trip, line, trailer, trip_of, van,
 }
 import ./trip { Trailer, Vehicle }
 
@@ -246,5 +246,82 @@ test "a fixed load adds no weight, and isn't mentioned" {
       ok  the loaded trailer must be within its permitted maximum of 1,800 kg: 1,550 kg
       ok  the loaded trailer must be within the vehicle's towing limit of 2,000 kg: 1,550 kg
       NO  the two together must be within the vehicle's train limit of 3,550 kg: 3,620 kg
+    """
+}
+
+test "a driver with no license is still told which categories fit" {
+  var trip = Trip { ..horsebox_trip(), trailer: none }
+  trip.driver.license.clear()
+  expect explained(trip) == """
+    Verdict: not covered by the license
+
+    License test, by permitted maximums: failed
+      The driver holds no category.
+      Categories that fit this combination: B, B96, BE, BE-old
+
+    Load test, by actual weights: passed
+      ok  the loaded vehicle must be within its permitted maximum of 2,400 kg: 1,950 kg
+    """
+}
+
+test "a refusal goes through each right's trailer options, or says that it has none" {
+  book = Rulebook.parse("""
+    \{"categories": \{
+      "B1": \{"min_age": 16, "vehicle": ["vehicle_empty <= 550"]},
+      "B": \{"min_age": 17, "vehicle": ["vehicle_max <= 3500"], "implies": ["B1"],
+        "trailers": [["trailer_max <= 750"],
+          ["trailer_max <= vehicle_empty", "combined_max <= 4250", "passenger_seats < 4"]]}}}
+    """)
+
+  trip = Trip.parse(horsebox.replace("1300", "1751"))
+  expect explain(book, trip).join("\n") == """
+    Verdict: not covered by the license
+
+    License test, by permitted maximums: failed
+      B doesn't cover it:
+        NO  the trailer's permitted maximum must be at most 750 kg: 1,751 kg
+        NO  or else the trailer's permitted maximum must be at most the vehicle's empty weight: 1,751 kg against 1,750 kg, and the number of passenger seats must be under 4 when towing: 4
+      B1 (implied by B) doesn't cover it:
+        NO  the vehicle's empty weight must be at most 550 kg: 1,750 kg
+        NO  there must be no trailer
+      Categories that fit this combination: none
+
+    Load test, by actual weights: passed
+      ok  the loaded vehicle must be within its permitted maximum of 2,400 kg: 1,950 kg
+      ok  the loaded trailer must be within its permitted maximum of 1,751 kg: 700 kg
+      ok  the loaded trailer must be within the vehicle's towing limit of 2,000 kg: 700 kg
+    """
+}
+
+test "a kept right gives its medical, line and grant codes in order, and then its trailer's limits" {
+  end = `"issued_before": "1997-01-01"`
+  book = Rulebook.parse(classroom_rules.replace(end, `"issued_from": "1976-01-01", ` + end))
+  lorry = Vehicle { ..van(6950), empty_kg: 3600, load_kg: 200, tows_braked_kg: 2000 }
+  license = [line("B", "1976-01-01", ["78", "01"])]
+  var trip = trip_of(license, lorry, horsebox_trip().trailer, born: "1958-03-14")
+  trip.circumstances.extend(["automatic gearbox", "glasses"])
+  expect explain(book, trip).join("\n") == """
+    Verdict: allowed
+
+    License test, by permitted maximums: passed
+      C1E (kept with B under the rule for car licenses before 1997) covers it:
+        ok  B must have been issued on or after 1976-01-01: 1976-01-01
+        ok  B must have been issued before 1997-01-01: 1976-01-01
+        ok  the driver must have been old enough for B when it was issued: 17 against 17
+        ok  the driver must be at least 18: 68
+        ok  the vehicle's permitted maximum must be over 3,500 kg: 6,950 kg
+        ok  the vehicle's permitted maximum must be at most 7,500 kg: 6,950 kg
+        ok  the number of passenger seats must be at most 8: 2
+        ok  by code 01 (eyesight correction), the trip must have "glasses": it has
+        ok  by code 78 (automatics only), the trip must have "automatic gearbox": it has
+        ok  by code 107 (not more than 8,250 kg), the combined permitted maximum must be at most 8,250 kg: 8,250 kg
+        ok  the combined permitted maximum must be at most 12,000 kg: 8,250 kg
+        ok  the trailer's permitted maximum must be at most the vehicle's empty weight: 1,300 kg against 3,600 kg
+      Categories that fit this combination: C1E, CE
+
+    Load test, by actual weights: passed
+      ok  the loaded vehicle must be within its permitted maximum of 6,950 kg: 3,800 kg
+      ok  the loaded trailer must be within its permitted maximum of 1,300 kg: 700 kg
+      ok  the loaded trailer must be within the vehicle's towing limit of 2,000 kg: 700 kg
     """
 }

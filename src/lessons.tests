@@ -262,3 +262,47 @@ test "there is no pair if only taking off fixed load would pass" {
   vehicle = Vehicle { ..van(3500), load_kg: 1600, fixed_kg: 1501 }
   expect taught(trip_of([line("B")], vehicle)) == no_load_pair
 }
+
+test "a driver who is too young for the category held is shown an implied one, and the birthday" {
+  lorry = Vehicle { ..van(12_000), empty_kg: 5200, load_kg: 200, tows_braked_kg: 2000 }
+  expect taught(trip_of([line("C", "2026-06-01")], lorry, born: "2008-02-29")) == """
+    1. Change only the vehicle's permitted maximum (now 12,000 kg):
+         7,500 kg  allowed
+         7,501 kg  not covered by the license
+       For C1 (implied by C), the vehicle's permitted maximum must be at most 7,500 kg.
+
+    2. Change only the day of the trip (now 2027-01-08):
+       2029-03-01  allowed
+       2029-02-28  not covered by the license
+       For C, the driver must be at least 21.
+    """
+}
+
+test "a trip that fails both tests gets pairs for each, though none has an allowed side" {
+  var trip = horsebox_trip()
+  trip.driver.license = [line("BE", "2019-09-02", ["78"])]
+  trip.trailer = Trailer {
+    max_kg: 1300,
+    empty_kg: 700,
+    load_kg: 60,
+    fixed_kg: 60,
+    has_brakes: false,
+  }
+
+  expect taught(trip) == """
+    1. Change only the towing limit for a trailer without brakes (now 750 kg):
+           760 kg  not covered by the license
+           759 kg  not covered by the license, and overloaded
+       On any license, the loaded trailer must be within the vehicle's towing limit.
+
+    2. Change only whether the trailer has brakes (now no):
+              yes  not covered by the license
+               no  not covered by the license, and overloaded
+       On any license, the loaded trailer must be within the vehicle's towing limit.
+
+    3. Change only whether the trip has "automatic gearbox" (now no):
+              yes  overloaded
+               no  not covered by the license, and overloaded
+       For BE, by code 78 (automatics only), the trip must have "automatic gearbox".
+    """
+}

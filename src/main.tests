@@ -87,6 +87,21 @@ test "bad input gets a message that says where, and no verdict" with scenarios {
   })
 }
 
+test "check refuses a braked limit of null" with scenarios {
+  with_tool(() => {
+    write_file("trip", horsebox.replace(`"tows_braked_kg": 2000`, `"tows_braked_kg": null`))
+    expect run_command("check rules trip") == refused("trip: vehicle.tows_braked_kg: is null")
+  })
+}
+
+test "advise refuses a code on a line that the rules don't define" with scenarios {
+  with_tool(() => {
+    write_file("trip", horsebox.replace(`"issued"`, `"codes": ["99"], "issued"`))
+    expect run_command("advise rules trip")
+      == refused("in the driver's license: the rules define no restriction code 99")
+  })
+}
+
 test "every command refuses a fixed load that is more than the load" with scenarios {
   with_tool(() => {
     write_file("trip", horsebox.replace(`"load_kg": 0`, `"load_kg": 550, "fixed_kg": 551`))
