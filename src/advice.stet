@@ -1,11 +1,11 @@
 // What it would take to make a trip.
 import ./decision { Verdict, decide, is_licensed }
 import ./easiest { are_easiest_ways, easiest_ways }
-import ./entitlement { Papers }
 import ./loading {
   Loading, best_loading, is_best_loading, no_load_passes, no_load_passes_with_fixed, passes_empty,
 }
 import ./other_trailers { TrailerAdvice, is_best_trailer_advice, trailer_advice }
+import ./papers { Papers }
 import ./rights { knows_license }
 import ./rulebook { Rulebook }
 import ./towing { obeys_plates }

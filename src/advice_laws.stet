@@ -1,7 +1,8 @@
 // What a student can rely on in advice. There's no code here.
 import ./advice { Advice, LicenseAdvice, advise, is_right_about_license, is_right_about_load }
 import ./decision { covers, decide, differ_only_in_loads, is_licensed }
-import ./entitlement { Papers, obeys_medical_codes }
+import ./license_spec { obeys_medical_codes }
+import ./papers { Papers }
 import ./rights { Right }
 import ./rulebook { Rulebook }
 import ./towing { obeys_plates }

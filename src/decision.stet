@@ -1,8 +1,10 @@
 // The library's main question: may this driver make this trip?
-import ./entitlement { Papers, Terms, obeys_medical_codes, permits, terms_of }
+import ./license_spec { obeys_medical_codes, permits }
 import ./limits { Ratings }
+import ./papers { Papers }
 import ./rights { Right, is_given, knows_license }
 import ./rulebook { Rulebook, is_defined_for }
+import ./terms { Terms, terms_of }
 import ./towing { LoadCheck }
 import ./trip { Trailer, Trip, Vehicle }
 

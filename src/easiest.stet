@@ -1,7 +1,7 @@
 // The ways to pass the license test that have none easier.
 part proofs/ease
 
-import ./entitlement { Papers }
+import ./papers { Papers }
 import ./rights { knows_license }
 import ./rulebook { Rulebook, comes_with, implication_is_transitive }
 import ./ways { Way, is_sure_way, is_way, shortens, ways_by_getting, ways_by_held_rights }

@@ -1,8 +1,10 @@
 // Explains a verdict to a student.
 import ./decision { Entitlement, decide }
-import ./entitlement { Condition, Papers, Requirement, Terms }
 import ./limits { Limit, Ratings }
+import ./papers { Papers }
+import ./requirements { Condition, Requirement }
 import ./rulebook { Rulebook, allows_trailer }
+import ./terms { Terms }
 import ./towing { LoadCheck }
 import ./trip { Trip }
 import ./wording

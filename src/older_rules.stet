@@ -1,8 +1,8 @@
 // What an older rule can and can't do to a verdict. Each law compares two rulebooks that differ
 // only in their older rules. There's no code here.
 import ./decision { covers, decide }
-import ./entitlement { Papers }
 import ./issue_ages { is_old_enough }
+import ./papers { Papers }
 import ./rights { Right }
 import ./rulebook { OlderRule, Rulebook }
 import ./trip { Driver, Trip }

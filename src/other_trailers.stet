@@ -1,9 +1,12 @@
 // What the license test would say to a lighter trailer, or to none.
 import ./decision { is_licensed }
-import ./entitlement { Papers, Terms, all_met, meets_all, permits, terms_of }
+import ./license_spec { meets_all, permits }
 import ./limits { Limit, Ratings }
+import ./papers { Papers }
+import ./requirements { all_met }
 import ./rights { knows_license }
 import ./rulebook { Rulebook }
+import ./terms { Terms, terms_of }
 import ./trip { Kg }
 
 pub type TrailerAdvice =

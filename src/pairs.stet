@@ -1,9 +1,10 @@
 // Teaching pairs: two trips that are one step apart in one fact, on opposite sides of a limit.
 import ./decision { Decision, Verdict, covers, decide }
-import ./entitlement { Condition, Papers, Requirement }
 import ./facts { Fact, agree_except_in, are_one_step_apart, facts_of }
 import ./issue_ages { is_old_enough }
 import ./issue_dates { may_move_issue_to }
+import ./papers { Papers }
+import ./requirements { Condition, Requirement }
 import ./rights { Right, knows_license }
 import ./rulebook { Rulebook }
 import ./towing { LoadRule }

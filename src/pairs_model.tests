@@ -1,11 +1,11 @@
 // A slow and obvious model of the teaching pairs, which walks each fact one step at a time. It
 // shares only types with the library: it has its own list of facts, and its own idea of how far
 // each can go.
-import ./entitlement { Requirement }
 import ./facts { Fact }
 import ./lessons { lesson }
 import ./model { is_covered, is_overloaded, may_be_issued, medical_codes_on_lines, model_verdict }
 import ./pairs { Pair, teaching_pairs }
+import ./requirements { Requirement }
 import ./rights { Right }
 import ./rulebook { Rulebook }
 import ./trip { Kg, Trip }

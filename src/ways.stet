@@ -4,11 +4,13 @@ part proofs/new_lines
 
 import time { Date }
 import ./decision { covers, is_licensed }
-import ./entitlement { Papers, Requirement, Terms, are_true_terms, terms_of }
-import ./issue_ages { IssueAges, are_ages_for, may_be_issued }
+import ./issue_ages { IssueAges, may_be_issued }
 import ./issue_dates { first_issue_day, is_issue_day }
+import ./papers { Papers }
+import ./requirements { Requirement }
 import ./rights { Right, driver_codes, is_given, is_on_driver, knows_license }
 import ./rulebook { Rulebook }
+import ./terms { Terms, are_true_terms, terms_of }
 import ./trip { Driver, LicenseLine, Trip }
 
 pub data Way {

@@ -1,8 +1,8 @@
 // The English for rights, requirements, load rules and ways, which explanations, teaching pairs and
 // advice share.
 import time { Date }
-import ./entitlement { Requirement }
 import ./limits { Limit, Measure }
+import ./requirements { Requirement }
 import ./rights { Right }
 import ./rulebook { Rulebook }
 import ./towing { LoadRule }

@@ -1,8 +1,8 @@
 // A student learns the boundary from these words, so each is set beside what the library decides.
-import ./entitlement { Condition }
 import ./explanation { explain }
 import ./lessons { lesson }
 import ./limits { Comparison, Ratings }
+import ./requirements { Condition }
 import ./rulebook { Category }
 import ./samples { classroom, day, line, van }
 import ./worlds { world }

@@ -1,76 +1,12 @@
-// The license test: whether a right covers a trip. It sees only the trip's papers, which have no
-// loads in them.
-import time { Date }
-import ./issue_ages { IssueAges, are_ages_for, is_old_enough }
-import ./limits { Limit, Ratings }
+// The license test for one right: all that it asks of a trip, and whether the papers meet that.
+import ./issue_ages { IssueAges, are_ages_for }
+import ./license_spec { is_in_time, meets_all, obeys_code, permits }
+import ./limits { Limit }
+import ./papers { Papers }
+import ./requirements { Requirement, all_met }
 import ./rights { Right, driver_codes, is_given, is_on_driver, knows_license, rights_of }
 import ./rulebook { Age, Rulebook, allows_trailer }
-import ./trip { Driver, Kg, LicenseLine, Trip }
-
-pub data Papers { date: Date, driver: Driver, ratings: Ratings, circumstances: Set<Text> }
-
-pub fn Papers.of(trip: Trip) -> Papers {
-  // The claims about coverage are stated on papers, so they rest on these being the trip's own.
-  claim result.date == trip.date, result.driver == trip.driver
-  claim identical(result.circumstances, trip.circumstances)
-  claim result.ratings == Ratings.of(trip.vehicle, trip.trailer)
-
-  Papers {
-    date: trip.date,
-    driver: trip.driver,
-    ratings: Ratings.of(trip.vehicle, trip.trailer),
-    circumstances: trip.circumstances,
-  }
-}
-
-// The same papers, with another trailer or none.
-pub fn Papers.towing(self, trailer_max_kg: Kg?) -> Papers {
-  Papers { ..self, ratings: @ratings.towing(trailer_max_kg) }
-}
-
-pub fn Papers.age(self) -> Int {
-  claim result == @driver.age_on(@date)
-
-  @driver.age_on(@date)
-}
-
-// A case that can change its answer more than once as a fact grows has to be in `one_way_parts`.
-pub type Condition =
-  | limit(Limit)
-  | min_age(Age)
-  | issued_from(line: Size, first: Date)
-  | issued_before(line: Size, end: Date)
-  | old_enough_at_issue(line: Size, ages: IssueAges)
-  | circumstance(Text)
-
-pub fn Condition.is_met(self, papers: Papers) -> Bool {
-  match self {
-    :limit(limit) => limit.is_met(papers.ratings)
-    :min_age(years) => papers.age() >= years
-    :issued_from(line, first) => papers.driver.license[line].issued >= first
-    :issued_before(line, end) => papers.driver.license[line].issued < end
-    :old_enough_at_issue(line, ages) => {
-      issued = papers.driver.license[line].issued
-      ages.allow(papers.driver.age_on(issued), issued)
-    }
-    :circumstance(name) => papers.circumstances.has(name)
-  }
-}
-
-// The search for teaching pairs needs conditions that change their answer at most once as any one
-// fact of a trip grows. Wherever this condition changes its answer, one of those returned does.
-pub fn Condition.one_way_parts(self, driver: Driver) -> List<Condition> {
-  // A driver can be old enough by an earlier age, too young once it ends, and old enough again.
-  :old_enough_at_issue(line, ages) = self else return [self]
-  ages.turning_days(driver).map(day => Condition.issued_from(line, day))
-}
-
-pub data Requirement {
-  condition: Condition,
-  code: Text? = none,  // The restriction code that sets it, if one does.
-  unless: List<List<Limit>> = [],  // For a limit from a trailer option, the options that lack it.
-  is_for_towing: Bool = false,  // It's from a trailer option, so a vehicle alone needn't meet it.
-}
+import ./trip { Driver }
 
 // All that one right asks of a trip.
 pub data Terms {
@@ -210,71 +146,10 @@ fn code_requirements(book: Rulebook, names: [Text]) -> List<Requirement> {
   requirements
 }
 
-pub spec fn all_met(requirements: [Requirement], papers: Papers) -> Bool {
-  every requirement in requirements { requirement.condition.holds_for(papers) }
-}
-
-// This is `is_met` for any papers, even those without the line that it reads.
-pub spec fn Condition.holds_for(self, papers: Papers) -> Bool {
-  match self {
-    :issued_from(line, _) | :issued_before(line, _) | :old_enough_at_issue(line, _) =>
-      line < papers.driver.license.size and @is_met(papers)
-    :limit(_) | :min_age(_) | :circumstance(_) => @is_met(papers)
-  }
-}
-
 pub spec fn Terms.hold_for(self, papers: Papers) -> Bool {
   all_met(@requirements, papers)
     and (papers.ratings.trailer_max_kg is none
       or any option in @trailers { meets_all(option, papers) })
-}
-
-// What it means for a right to cover a trip, read straight from the rulebook.
-pub spec fn permits(book: Rulebook, right: Right, papers: Papers) -> Bool {
-  line = papers.driver.license.get(right.line) else return false
-  category = book.categories.get(right.category) else return false
-  is_in_time(book, right, line.issued, category.min_age, papers)
-    and meets_all(category.vehicle, papers)
-    and (papers.ratings.trailer_max_kg is none
-      or any option in category.trailers { meets_all(option, papers) })
-    and (every name: Text {
-      if is_on_driver(book, papers.driver, name) { obeys_code(book, name, papers) }
-    })
-    and (every name in line.codes { obeys_code(book, name, papers) })
-    and (every name in right.granted_codes { obeys_code(book, name, papers) })
-}
-
-spec fn is_in_time(
-  book: Rulebook,
-  right: Right,
-  issued: Date,
-  min_age: Age,
-  papers: Papers,
-) -> Bool {
-  position = right.older_rule else return papers.age() >= min_age
-  rule = book.older_rules.get(position) else return false
-  if rule.issued_from is some(first) and issued < first { return false }
-  issued < rule.issued_before
-    and is_old_enough(book, papers.driver, right.line, issued)
-    and papers.age() >= (rule.min_age else min_age)
-}
-
-pub spec fn meets_all(limits: [Limit], papers: Papers) -> Bool {
-  every limit in limits { limit.is_met(papers.ratings) }
-}
-
-spec fn obeys_code(book: Rulebook, name: Str, papers: Papers) -> Bool {
-  code = book.codes.get(name) else return false
-  meets_all(code.limits, papers) and (every need in code.needs { papers.circumstances.has(need) })
-}
-
-// The papers obey each medical code that is printed anywhere on this license.
-pub spec fn obeys_medical_codes(book: Rulebook, license: [LicenseLine], papers: Papers) -> Bool {
-  every line in license {
-    every name in line.codes {
-      if book.codes.get(name) is some(code) and code.medical { obeys_code(book, name, papers) }
-    }
-  }
 }
 
 pub fn Terms.are_met(self, papers: Papers) -> Bool {
