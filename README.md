@@ -170,7 +170,7 @@ tested.
   only for a driver who got its category in its period, and was old enough then.
 - Each reason why a right covers a trip is a true rule: any other trip that the right covers meets
   it too, or meets an exception that is named with it. A vehicle alone needn't meet one that is
-  marked `is_for_towing`, as those from a trailer option are. That no other is so marked, and the
+  marked as coming from a trailer option. That no other is so marked, and the
   words "when towing", are only tested.
 - Every code in a rulebook has a limit or a need. `Rulebook.new` refuses its input exactly when a
   code has neither, or it uses a category or a code that it doesn't define.

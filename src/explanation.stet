@@ -2,6 +2,7 @@
 import ./decision { Entitlement, decide }
 import ./limits { Limit, Ratings }
 import ./papers { Papers }
+import ./reasons { relied_on, shortfall }
 import ./requirements { Condition, Requirement }
 import ./rulebook { Rulebook, allows_trailer }
 import ./terms { Terms }
@@ -42,7 +43,7 @@ fn license_lines(book: Rulebook, papers: Papers, entitlement: Entitlement) -> Li
   if papers.driver.license.is_empty() { return ["  The driver holds no category."] }
   if entitlement.covering.first() is some(terms) { return covering_lines(book, papers, terms) }
 
-  in_force = entitlement.falling_short.filter(terms => period_misses(terms, papers) == 0)
+  in_force = entitlement.falling_short.filter(terms => is_in_period(terms, papers))
 
   // An older rule from another period only matters if it would have covered the trip, and one of
   // its rights is enough to say so.
@@ -54,44 +55,49 @@ fn license_lines(book: Rulebook, papers: Papers, entitlement: Entitlement) -> Li
   Set.of(paragraphs).keys().flat_map(lines => lines)
 }
 
-// The age at issue counts as part of an older rule's period.
-fn period_misses(terms: Terms, papers: Papers) -> Int {
-  terms.unmet(papers).count(
-    unmet => unmet.condition is :issued_from(_, _)
-      | :issued_before(_, _)
-      | :old_enough_at_issue(_, _)
-  )
+fn is_in_period(terms: Terms, papers: Papers) -> Bool {
+  terms.requirements.all(each => not is_about_period(each) or each.condition.is_met(papers))
 }
 
 fn only_misses_period(terms: Terms, papers: Papers) -> Bool {
-  allows_trailer(terms.trailers, papers.ratings)
-    and period_misses(terms, papers) == terms.unmet(papers).size
+  allows_trailer(terms.trailer_options, papers.ratings)
+    and terms.requirements.all(each => is_about_period(each) or each.condition.is_met(papers))
+}
+
+// The age at issue counts as part of an older rule's period.
+fn is_about_period(requirement: Requirement) -> Bool {
+  requirement.condition is :issued_from(_, _) | :issued_before(_, _) | :old_enough_at_issue(_, _)
 }
 
 fn covering_lines(book: Rulebook, papers: Papers, terms: Terms) -> List<Text> {
-  heading: List<Text> = ["  {wording.right(book, papers.driver, terms.right)} covers it:"]
-  heading + terms.relied_on(papers).map(requirement => requirement_line(book, papers, requirement))
-}
-
-fn shortfall_lines(book: Rulebook, papers: Papers, terms: Terms) -> List<Text> {
-  var lines: List<Text> = ["  {wording.right(book, papers.driver, terms.right)} doesn't cover it:"]
-  for requirement in terms.unmet(papers) { lines.push(requirement_line(book, papers, requirement)) }
-  if allows_trailer(terms.trailers, papers.ratings) { return lines }
-
-  if terms.trailers.is_empty() { lines.push("    NO  there must be no trailer") }
-  for position, option in terms.trailers {
-    unmet = option.filter(limit => not limit.is_met(papers.ratings))
-    reasons = unmet.map(limit => "{wording.towing_limit(limit)}: {measured(limit, papers.ratings)}")
-    lead = if position == 0 { "" } else { "or else " }
-    lines.push("    NO  {lead}{reasons.join(", and ")}")
+  var lines: List<Text> = ["  {wording.right(book, papers.driver, terms.right)} covers it:"]
+  for reason in relied_on(terms, papers) {
+    demand = wording.reason(book, papers.driver, reason)
+    condition = reason.requirement.condition
+    lines.push("    {mark(condition.is_met(papers))}  {demand}: {found(condition, papers)}")
   }
 
   lines
 }
 
-fn requirement_line(book: Rulebook, papers: Papers, requirement: Requirement) -> Text {
-  demand = wording.requirement(book, papers.driver, requirement)
-  "    {mark(requirement.condition.is_met(papers))}  {demand}: {found(requirement.condition, papers)}"
+fn shortfall_lines(book: Rulebook, papers: Papers, terms: Terms) -> List<Text> {
+  lacks = shortfall(terms, papers)
+  var lines: List<Text> = ["  {wording.right(book, papers.driver, terms.right)} doesn't cover it:"]
+  for unmet in lacks.requirements { lines.push("    NO  {unmet_words(book, papers, unmet)}") }
+
+  options = lacks.trailer_options else return lines
+  if options.is_empty() { lines.push("    NO  there must be no trailer") }
+  for position, option in options {
+    lead = if position == 0 { "" } else { "or else " }
+    clauses = option.map(unmet => unmet_words(book, papers, unmet))
+    lines.push("    NO  {lead}{clauses.join(", and ")}")
+  }
+
+  lines
+}
+
+fn unmet_words(book: Rulebook, papers: Papers, unmet: Requirement) -> Text {
+  "{wording.requirement(book, papers.driver, unmet)}: {found(unmet.condition, papers)}"
 }
 
 // What the trip has, to set beside what a condition asks.

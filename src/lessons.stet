@@ -55,8 +55,8 @@ fn example_line(fact: Fact, example: Example) -> Text {
 fn limit_sentence(book: Rulebook, pair: Pair) -> Text {
   driver = pair.within.trip.driver
   match pair.limit {
-    :license(right, requirement) =>
-      "For {wording.right(book, driver, right)}, {wording.requirement(book, driver, requirement)}."
+    :license(right, reason) =>
+      "For {wording.right(book, driver, right)}, {wording.reason(book, driver, reason)}."
     :load(rule) => "On any license, {wording.load_rule(rule)}."
   }
 }

@@ -72,16 +72,16 @@ fn heaviest_trailer(terms: Terms, papers: Papers, max_kg: Kg) -> Kg {
   }
 
   var heaviest: Kg = 0
-  for done, option in terms.trailers {
+  for done, option in terms.trailer_options {
     invariant heaviest == 0 or (heaviest < max_kg and terms.hold_for(papers.towing(heaviest)))
     invariant every kg: Kg {
-      every each in terms.trailers[..done] {
+      every each in terms.trailer_options[..done] {
         if heaviest < kg < max_kg { not is_met_by(terms, each, papers.towing(kg)) }
       }
     }
 
     // If any lighter trailer passes by this option, so does the heaviest that its limits allow.
-    kg = ceiling(terms.limits() + option, papers.ratings, max_kg - 1)
+    kg = ceiling(terms.limits_with(option), papers.ratings, max_kg - 1)
     if kg > heaviest and terms.are_met(papers.towing(kg)) { heaviest = kg }
   }
 

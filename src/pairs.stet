@@ -4,7 +4,8 @@ import ./facts { Fact, agree_except_in, are_one_step_apart, facts_of }
 import ./issue_ages { is_old_enough }
 import ./issue_dates { may_move_issue_to }
 import ./papers { Papers }
-import ./requirements { Condition, Requirement }
+import ./reasons { Reason, relied_on }
+import ./requirements { Condition }
 import ./rights { Right, knows_license }
 import ./rulebook { Rulebook }
 import ./towing { LoadRule }
@@ -12,7 +13,7 @@ import ./trip { Driver, Trip }
 
 pub data Example { trip: Trip, verdict: Verdict }
 
-pub type DecidingLimit = license(Right, Requirement) | load(LoadRule)
+pub type DecidingLimit = license(Right, Reason) | load(LoadRule)
 
 pub data Pair {
   fact: Fact,
@@ -107,7 +108,7 @@ spec fn licenses_no_child(book: Rulebook, trip: Trip, pair: Pair) -> Bool {
 
 spec fn meets(trip: Trip, limit: DecidingLimit) -> Bool {
   match limit {
-    :license(_, requirement) => requirement.condition.is_met(Papers.of(trip))
+    :license(_, reason) => reason.requirement.condition.is_met(Papers.of(trip))
     :load(rule) => rule.is_met(trip.vehicle, trip.trailer)
   }
 }
@@ -134,7 +135,7 @@ fn conditions_of(decision: Decision, driver: Driver) -> Set<Condition> {
   var conditions = Set<Condition>()
   for terms in decision.entitlement.covering + decision.entitlement.falling_short {
     for requirement in terms.requirements { conditions.add(requirement.condition) }
-    for option in terms.trailers {
+    for option in terms.trailer_options {
       for limit in option { conditions.add(:limit(limit)) }
     }
   }
@@ -241,9 +242,10 @@ fn license_limit(book: Rulebook, within: Trip, beyond: Trip) -> DecidingLimit {
   terms = decision.entitlement.covering.first() else panic("a covered trip has a right")
   inside = Papers.of(within)
   outside = Papers.of(beyond)
-  relied_on = terms.relied_on(inside)
-  requirement = relied_on.first_where(
-    each => each.condition.is_met(inside) and not each.condition.is_met(outside)
+  reasons = relied_on(terms, inside)
+  reason = reasons.first_where(
+    each => each.requirement.condition.is_met(inside)
+      and not each.requirement.condition.is_met(outside)
   ) else panic("a trip that isn't covered lacks something that a covered one has")
-  :license(terms.right, requirement)
+  :license(terms.right, reason)
 }

@@ -57,9 +57,9 @@ test "a birthday or a circumstance can decide" {
 test "a pair names the limit that lies between its examples" {
   pair =
     teaching_pairs(classroom(), trip_of([line("B", "1990-01-01")], van(7000), trailer(1300)))[0]
-  expect pair.limit is :license(right, requirement)
+  expect pair.limit is :license(right, reason)
     and right.category == "C1E"
-    and requirement.code == "107"
+    and reason.requirement.source == :code("107")
   expect (pair.within.verdict, pair.beyond.verdict) == (:allowed, :not_covered)
 }
 

@@ -5,7 +5,7 @@ import ./facts { Fact }
 import ./lessons { lesson }
 import ./model { is_covered, is_overloaded, may_be_issued, medical_codes_on_lines, model_verdict }
 import ./pairs { Pair, teaching_pairs }
-import ./requirements { Requirement }
+import ./reasons { Reason }
 import ./rights { Right }
 import ./rulebook { Rulebook }
 import ./trip { Kg, Trip }
@@ -262,9 +262,10 @@ test "each failed test with no pair has a line, and no change to a fact that it 
 
 // Says whether the rulebook puts this requirement on this right, with this code and these
 // exceptions.
-fn is_set_for(book: Rulebook, trip: Trip, right: Right, asked: Requirement) -> Bool {
-  always_holds = asked.unless.is_empty() and not asked.is_for_towing
-  if asked.code is some(name) {
+fn is_set_for(book: Rulebook, trip: Trip, right: Right, reason: Reason) -> Bool {
+  asked = reason.requirement
+  always_holds = reason.unless.is_empty() and asked.source is not :trailer_option
+  if asked.source is :code(name) {
     codes = trip.driver.codes
       + medical_codes_on_lines(book, trip)
       + trip.driver.license[right.line].codes
@@ -278,9 +279,9 @@ fn is_set_for(book: Rulebook, trip: Trip, right: Right, asked: Requirement) -> B
 
   category = book.categories[right.category]
   if asked.condition is :limit(limit) and not category.vehicle.has(limit) {
-    return asked.is_for_towing
+    return asked.source is :trailer_option
       and category.trailers.any(option => option.has(limit))
-      and category.trailers.all(option => option.has(limit) != asked.unless.has(option))
+      and category.trailers.all(option => option.has(limit) != reason.unless.has(option))
   }
 
   rule = right.older_rule.map(position => book.older_rules[position])
@@ -302,11 +303,11 @@ test "a pair's limit is one that the rulebook sets for its right, by the code th
   for seed in 0..3500 {
     (book, trip) = if seed < 3000 { world(seed) } else { world_of_ages(seed) }
     for pair in teaching_pairs(book, trip) {
-      :license(right, asked) = pair.limit else continue
-      expect (seed, is_set_for(book, trip, right, asked)) == (seed, true)
-      with_code += Int(asked.code is not none)
-      with_exception += Int(not asked.unless.is_empty())
-      by_age_at_issue += Int(asked.condition is :old_enough_at_issue(_, _))
+      :license(right, reason) = pair.limit else continue
+      expect (seed, is_set_for(book, trip, right, reason)) == (seed, true)
+      with_code += Int(reason.requirement.source is :code(_))
+      with_exception += Int(not reason.unless.is_empty())
+      by_age_at_issue += Int(reason.requirement.condition is :old_enough_at_issue(_, _))
     }
   }
 

@@ -37,12 +37,13 @@ pub fn Condition.one_way_parts(self, driver: Driver) -> List<Condition> {
   ages.turning_days(driver).map(day => Condition.issued_from(line, day))
 }
 
-pub data Requirement {
-  condition: Condition,
-  code: Text? = none,  // The restriction code that sets it, if one does.
-  unless: List<List<Limit>> = [],  // For a limit from a trailer option, the options that lack it.
-  is_for_towing: Bool = false,  // It's from a trailer option, so a vehicle alone needn't meet it.
-}
+// What sets a requirement.
+pub type Source =
+  | right           // The right's category, or its older rule.
+  | code(Text)      // A restriction code.
+  | trailer_option  // One of the category's trailer options, so a vehicle alone needn't meet it.
+
+pub data Requirement { condition: Condition, source: Source = :right }
 
 pub spec fn all_met(requirements: [Requirement], papers: Papers) -> Bool {
   every requirement in requirements { requirement.condition.holds_for(papers) }

@@ -3,7 +3,7 @@ import ./issue_ages { IssueAges, are_ages_for }
 import ./license_spec { is_in_time, meets_all, obeys_code, permits }
 import ./limits { Limit }
 import ./papers { Papers }
-import ./requirements { Requirement, all_met }
+import ./requirements { Requirement, Source, all_met }
 import ./rights { Right, driver_codes, is_given, is_on_driver, knows_license, rights_of }
 import ./rulebook { Age, Rulebook, allows_trailer }
 import ./trip { Driver }
@@ -11,8 +11,8 @@ import ./trip { Driver }
 // All that one right asks of a trip.
 pub data Terms {
   right: Right,
-  requirements: List<Requirement>,
-  trailers: List<List<Limit>>,  // A trailer has to meet all the limits in one of these lists.
+  requirements: List<Requirement>,     // All of these have to be met, with a trailer or without.
+  trailer_options: List<List<Limit>>,  // A trailer has to meet all the limits in one of these too.
 }
 
 // Returns the terms of each of a driver's rights. It fails when `rights_of` does.
@@ -88,9 +88,9 @@ fn Terms.of(
 
   category = book.categories[right.category]
   requirements = time_requirements(book, right, category.min_age, ages)
-    + limit_requirements(category.vehicle, none)
+    + limit_requirements(category.vehicle, :right)
     + code_requirements(book, right.codes(driver.license, on_driver))
-  Terms { right, requirements, trailers: category.trailers }
+  Terms { right, requirements, trailer_options: category.trailers }
 }
 
 // The minimum age, and for an older rule, its period and the age at issue.
@@ -116,10 +116,10 @@ fn time_requirements(
   [Requirement { condition: :issued_from(right.line, first) }, before, at_issue, age]
 }
 
-fn limit_requirements(limits: [Limit], code: Text?) -> List<Requirement> {
+fn limit_requirements(limits: [Limit], source: Source) -> List<Requirement> {
   claim every papers: Papers { all_met(result, papers) == meets_all(limits, papers) }
 
-  limits.map(limit => Requirement { condition: :limit(limit), code })
+  limits.map(limit => Requirement { condition: :limit(limit), source })
 }
 
 fn need_requirements(needs: [Text], code: Str) -> List<Requirement> {
@@ -127,7 +127,7 @@ fn need_requirements(needs: [Text], code: Str) -> List<Requirement> {
     all_met(result, papers) == needs.all(need => papers.circumstances.has(need))
   }
 
-  needs.map(need => Requirement { condition: :circumstance(need), code })
+  needs.map(need => Requirement { condition: :circumstance(need), source: :code(code) })
 }
 
 fn code_requirements(book: Rulebook, names: [Text]) -> List<Requirement> {
@@ -139,7 +139,7 @@ fn code_requirements(book: Rulebook, names: [Text]) -> List<Requirement> {
   var requirements = List<Requirement>()
   for name in names {
     code = book.codes[name]
-    requirements.append(limit_requirements(code.limits, name))
+    requirements.append(limit_requirements(code.limits, :code(name)))
     requirements.append(need_requirements(code.needs, name))
   }
 
@@ -149,64 +149,23 @@ fn code_requirements(book: Rulebook, names: [Text]) -> List<Requirement> {
 pub spec fn Terms.hold_for(self, papers: Papers) -> Bool {
   all_met(@requirements, papers)
     and (papers.ratings.trailer_max_kg is none
-      or any option in @trailers { meets_all(option, papers) })
+      or any option in @trailer_options { meets_all(option, papers) })
 }
 
 pub fn Terms.are_met(self, papers: Papers) -> Bool {
   claim result == @hold_for(papers)
 
   @requirements.all(requirement => requirement.condition.is_met(papers))
-    and allows_trailer(@trailers, papers.ratings)
+    and allows_trailer(@trailer_options, papers.ratings)
 }
 
-// Returns the limits among the requirements, which leaves out the trailer options.
-pub fn Terms.limits(self) -> List<Limit> {
+// Returns every limit that a trip has to meet if its trailer is to go by this option.
+pub fn Terms.limits_with(self, option: [Limit]) -> List<Limit> {
   claim every limit: Limit {
-    result.has(limit) == @requirements.any(requirement => requirement.condition == :limit(limit))
+    result.has(limit)
+      == (option.has(limit) or @requirements.any(each => each.condition == :limit(limit)))
   }
 
   @requirements.filter_map(each => if each.condition is :limit(limit) { limit } else { none })
-}
-
-// Returns the requirements that aren't met, which leaves out the trailer options.
-pub fn Terms.unmet(self, papers: Papers) -> List<Requirement> {
-  @requirements.filter(requirement => not requirement.condition.is_met(papers))
-}
-
-// Returns all that a covered trip meets: the requirements, and the first option that its trailer
-// fits.
-pub fn Terms.relied_on(self, papers: Papers) -> List<Requirement> {
-  // A student is taught each of these as a rule, so no other covered trip may break one.
-  claim every other: Papers {
-    if @are_met(other) returns is_met {
-      if is_met {
-        every requirement in result { keeps_to(requirement, other) }
-      }
-    }
-  }
-
-  // Nor is a rule weakened by a way around it that the category doesn't have.
-  claim every requirement in result {
-    @requirements.has(requirement)
-      or (requirement.condition is :limit(limit)
-        and @trailers.any(option => option.has(limit))
-        and every option in requirement.unless { @trailers.has(option) })
-  }
-
-  covers_any_trailer = @trailers.any(limits => limits.is_empty())
-  if papers.ratings.trailer_max_kg is none or covers_any_trailer { return @requirements }
-  option = @trailers.first_where(limits => limits.all(limit => limit.is_met(papers.ratings)))
-    else panic("a covered trailer fits an option")
-  @requirements + option.map(limit => trailer_requirement(limit, @trailers))
-}
-
-fn trailer_requirement(limit: Limit, options: [List<Limit>]) -> Requirement {
-  unless = options.filter(option => not option.has(limit))
-  Requirement { condition: :limit(limit), unless, is_for_towing: true }
-}
-
-spec fn keeps_to(requirement: Requirement, papers: Papers) -> Bool {
-  requirement.condition.is_met(papers)
-    or (requirement.is_for_towing and papers.ratings.trailer_max_kg is none)
-    or any option in requirement.unless { meets_all(option, papers) }
+    + option
 }

@@ -2,7 +2,8 @@
 // advice share.
 import time { Date }
 import ./limits { Limit, Measure }
-import ./requirements { Requirement }
+import ./reasons { Reason }
+import ./requirements { Condition, Requirement }
 import ./rights { Right }
 import ./rulebook { Rulebook }
 import ./towing { LoadRule }
@@ -27,7 +28,7 @@ pub fn right(book: Rulebook, driver: Driver, given: Right) -> Text {
   }
 }
 
-pub fn limit(given: Limit, verb: Str = "must be") -> Text {
+fn limit(given: Limit, verb: Str = "must be") -> Text {
   bound = match given.bound {
     :fixed(number) => amount(given.measure, number)
     :measured(other) => "{other.title}"
@@ -36,15 +37,22 @@ pub fn limit(given: Limit, verb: Str = "must be") -> Text {
   "{given.measure.title} {verb} {given.comparison.words} {bound}"
 }
 
-// A limit from a trailer option would seem to hold for a vehicle alone, unless it names the
-// trailer.
-pub fn towing_limit(given: Limit) -> Text {
-  if given.names_trailer() { limit(given) } else { "{limit(given)} when towing" }
+pub fn requirement(book: Rulebook, driver: Driver, given: Requirement) -> Text {
+  words = condition_words(driver, given.condition)
+  match given.source {
+    :right => words
+    :code(name) => "by code {name} ({book.codes[name].meaning}), {words}"
+    :trailer_option => {
+      // It would seem to hold for a vehicle alone, unless it names the trailer.
+      names_trailer = given.condition is :limit(asked) and asked.names_trailer()
+      if names_trailer { words } else { "{words} when towing" }
+    }
+  }
 }
 
-pub fn requirement(book: Rulebook, driver: Driver, given: Requirement) -> Text {
-  demand = match given.condition {
-    :limit(asked) => if given.is_for_towing { towing_limit(asked) } else { limit(asked) }
+fn condition_words(driver: Driver, given: Condition) -> Text {
+  match given {
+    :limit(asked) => limit(asked)
     :min_age(years) => "the driver must be at least {years}"
     :issued_from(line, first) =>
       "{driver.license[line].category} must have been issued on or after {first}"
@@ -54,10 +62,10 @@ pub fn requirement(book: Rulebook, driver: Driver, given: Requirement) -> Text {
       "the driver must have been old enough for {driver.license[line].category} when it was issued"
     :circumstance(name) => "the trip must have \"{name}\""
   }
+}
 
-  rule = exceptions(given.unless) + demand
-  code = given.code else return rule
-  "by code {code} ({book.codes[code].meaning}), {rule}"
+pub fn reason(book: Rulebook, driver: Driver, given: Reason) -> Text {
+  exceptions(given.unless) + requirement(book, driver, given.requirement)
 }
 
 fn exceptions(options: [List<Limit>]) -> Text {

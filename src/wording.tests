@@ -2,7 +2,6 @@
 import ./explanation { explain }
 import ./lessons { lesson }
 import ./limits { Comparison, Ratings }
-import ./requirements { Condition }
 import ./rulebook { Category }
 import ./samples { classroom, day, line, van }
 import ./worlds { world }
