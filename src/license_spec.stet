@@ -3,7 +3,7 @@ import time { Date }
 import ./issue_ages { is_old_enough }
 import ./limits { Limit }
 import ./papers { Papers }
-import ./rights { Right, is_on_driver }
+import ./rights { Right, restricts_every_line }
 import ./rulebook { Age, Rulebook }
 import ./trip { LicenseLine }
 
@@ -16,7 +16,7 @@ pub spec fn permits(book: Rulebook, right: Right, papers: Papers) -> Bool {
     and (papers.ratings.trailer_max_kg is none
       or any option in category.trailers { meets_all(option, papers) })
     and (every name: Text {
-      if is_on_driver(book, papers.driver, name) { obeys_code(book, name, papers) }
+      if restricts_every_line(book, papers.driver, name) { obeys_code(book, name, papers) }
     })
     and (every name in line.codes { obeys_code(book, name, papers) })
     and (every name in right.granted_codes { obeys_code(book, name, papers) })

@@ -124,30 +124,40 @@ fn with_implied_rights(book: Rulebook, first: Right) -> List<Right> {
   book.with_implied(first.category).map(category => Right { ..first, category })
 }
 
-// Returns the codes that restrict every line: the driver's own, and then each line's medical ones.
-pub fn driver_codes(book: Rulebook, driver: Driver) -> List<Text> {
-  claim every name: Text { result.has(name) == is_on_driver(book, driver, name) }
+// A license's restriction codes, by what they restrict. Finding the medical ones takes a look at
+// every line, so it's done here once, and not again for each right.
+pub type Restrictions { pub readonly on_every_line: List<Text>, license: [LicenseLine] }
+
+// The driver's own codes restrict every line, and after them so do each line's medical ones.
+pub fn Restrictions.of(book: Rulebook, driver: Driver) -> Restrictions {
+  claim every name: Text {
+    result.on_every_line.has(name) == restricts_every_line(book, driver, name)
+  }
 
   medical = driver.license.flat_map(line => line.codes.filter(name => book.is_medical(name)))
-  Set.of(driver.codes + medical).keys()
+  Restrictions { on_every_line: Set.of(driver.codes + medical).keys(), license: driver.license }
 }
 
 // The code is written on the driver, or counts as if it were.
-pub spec fn is_on_driver(book: Rulebook, driver: Driver, name: Str) -> Bool {
+pub spec fn restricts_every_line(book: Rulebook, driver: Driver, name: Str) -> Bool {
   driver.codes.has(name)
     or (book.is_medical(name) and any line in driver.license { line.codes.has(name) })
 }
 
-// A code follows a category into all that it implies or keeps, so there's no way around it.
-// `on_driver` is what `driver_codes` gives.
-pub fn Right.codes(self, license: [LicenseLine], on_driver: [Text]) -> List<Text> {
+// Returns each code on one of the license's rights, once. A code follows a category into all that
+// it implies or keeps, so there's no way around it.
+pub fn Restrictions.on_right(self, right: Right) -> List<Text> {
   claim every name: Text {
     result.has(name)
-      == (on_driver.has(name) or license[@line].codes.has(name) or @granted_codes.has(name))
+      == (@on_every_line.has(name)
+        or @license[right.line].codes.has(name)
+        or right.granted_codes.has(name))
   }
 
   var codes = List<Text>()
-  for name in on_driver + license[@line].codes + @granted_codes { codes.push_unique(name) }
+  for name in @on_every_line + @license[right.line].codes + right.granted_codes {
+    codes.push_unique(name)
+  }
 
   codes
 }

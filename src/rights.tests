@@ -7,11 +7,11 @@ fn driver_with(take license: List<LicenseLine>, take codes: List<Text> = []) -> 
 
 // Each right as its category and codes, with a star if an older rule gives it.
 fn summary(driver: Driver) -> Text {
-  on_driver = driver_codes(classroom(), driver)
+  restrictions = Restrictions.of(classroom(), driver)
   rights_of(classroom(), driver)
     .map(right => {
       star = if right.older_rule is none { "" } else { "*" }
-      ([right.category + star] + right.codes(driver.license, on_driver)).join("/")
+      ([right.category + star] + restrictions.on_right(right)).join("/")
     })
     .join(" ")
 }
@@ -36,9 +36,8 @@ test "a line's medical code is on every right, after the driver's codes and befo
 test "a medical code on an older rule's grant restricts only what is granted" {
   book = Rulebook.parse(classroom_rules.replace(`["101"]`, `["01"]`))
   driver = driver_with([line("B")])
-  on_driver = driver_codes(book, driver)
-  restricted =
-    rights_of(book, driver).filter(right => right.codes(driver.license, on_driver).has("01"))
+  restrictions = Restrictions.of(book, driver)
+  restricted = rights_of(book, driver).filter(right => restrictions.on_right(right).has("01"))
   expect restricted.map(right => right.category) == ["D1"]
 }
 

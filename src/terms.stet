@@ -4,7 +4,7 @@ import ./license_spec { is_in_time, meets_all, obeys_code, permits }
 import ./limits { Limit }
 import ./papers { Papers }
 import ./requirements { Requirement, Source, all_met }
-import ./rights { Right, driver_codes, is_given, is_on_driver, knows_license, rights_of }
+import ./rights { Restrictions, Right, is_given, knows_license, restricts_every_line, rights_of }
 import ./rulebook { Age, Rulebook, allows_trailer }
 import ./trip { Driver }
 
@@ -30,8 +30,8 @@ pub fn terms_of(book: Rulebook, driver: Driver) -> List<Terms> {
 
   rights = rights_of(book, driver)
   ages = driver.license.map(held => IssueAges.of(book, held.category))
-  on_driver = driver_codes(book, driver)
-  rights.map(right => Terms.of(book, driver, right, ages[right.line], on_driver))
+  restrictions = Restrictions.of(book, driver)
+  rights.map(right => Terms.of(book, right, ages[right.line], restrictions.on_right(right)))
 }
 
 // The terms are met exactly when their right permits a trip by this driver, whenever the license's
@@ -71,26 +71,32 @@ spec fn differ_only_in_issue_dates(a: Driver, b: Driver) -> Bool {
     }
 }
 
-// The right has to be one that `rights_of` gave for this rulebook and driver.
-fn Terms.of(
-  book: Rulebook,
-  driver: Driver,
-  take right: Right,
-  ages: IssueAges,
-  on_driver: [Text],
-) -> Terms {
-  require right.line < driver.license.size
-  proved require are_ages_for(ages, book, driver.license[right.line].category)
-  proved require every name: Text { on_driver.has(name) == is_on_driver(book, driver, name) }
-
+// `ages` are those for the category on the right's line, and `codes` are all that restrict it.
+fn Terms.of(book: Rulebook, take right: Right, ages: IssueAges, codes: [Text]) -> Terms {
   claim result.right == old right
-  claim are_true_terms(book, driver, result)
+  claim every driver: Driver {
+    if driver.license.get(result.right.line) is some(held)
+        and are_ages_for(ages, book, held.category)
+        and are_codes_on(codes, book, driver, result.right) {
+      are_true_terms(book, driver, result)
+    }
+  }
 
   category = book.categories[right.category]
   requirements = time_requirements(book, right, category.min_age, ages)
     + limit_requirements(category.vehicle, :right)
-    + code_requirements(book, right.codes(driver.license, on_driver))
+    + code_requirements(book, codes)
   Terms { right, requirements, trailer_options: category.trailers }
+}
+
+spec fn are_codes_on(codes: [Text], book: Rulebook, driver: Driver, right: Right) -> Bool {
+  held = driver.license.get(right.line) else return false
+  every name: Text {
+    codes.has(name)
+      == (restricts_every_line(book, driver, name)
+        or held.codes.has(name)
+        or right.granted_codes.has(name))
+  }
 }
 
 // The minimum age, and for an older rule, its period and the age at issue.

@@ -8,7 +8,7 @@ import ./issue_ages { IssueAges, may_be_issued }
 import ./issue_dates { first_issue_day, is_issue_day }
 import ./papers { Papers }
 import ./requirements { Requirement }
-import ./rights { Right, driver_codes, is_given, is_on_driver, knows_license }
+import ./rights { Restrictions, Right, is_given, knows_license, restricts_every_line }
 import ./rulebook { Rulebook }
 import ./terms { Terms, are_true_terms, terms_of }
 import ./trip { Driver, LicenseLine, Trip }
@@ -162,7 +162,7 @@ pub fn ways_by_getting(book: Rulebook, papers: Papers, category: Str) -> List<Wa
   }
 
   // One right has to cover the whole trip, so the lines that are held add only medical codes.
-  learner = without_license(book, papers)
+  learner = without_lines_keeping_medical_codes(book, papers)
   today = Way { date: papers.date, category }
   newly_licensed = today.change(learner)
   rights = terms_of(book, newly_licensed.driver)
@@ -207,8 +207,10 @@ pub fn ways_by_getting(book: Rulebook, papers: Papers, category: Str) -> List<Wa
   ways
 }
 
-fn without_license(book: Rulebook, papers: Papers) -> Papers {
-  codes = driver_codes(book, papers.driver)
+// The license is emptied, and its medical codes move onto the driver, since they'd restrict a new
+// line too.
+fn without_lines_keeping_medical_codes(book: Rulebook, papers: Papers) -> Papers {
+  codes = Restrictions.of(book, papers.driver).on_every_line
   Papers { ..papers, driver: Driver { ..papers.driver, license: [], codes } }
 }
 

@@ -37,7 +37,7 @@ proof fn right_moves_with_line(book: Rulebook, right: Right, from: Papers, to: P
     identical(to.circumstances, from.circumstances)
   require to.driver.born == from.driver.born
   require every name: Text {
-    is_on_driver(book, to.driver, name) == is_on_driver(book, from.driver, name)
+    restricts_every_line(book, to.driver, name) == restricts_every_line(book, from.driver, name)
   }
 
   claim is_licensed(book, to)
@@ -51,15 +51,16 @@ spec fn with_only_line(papers: Papers, line: Size, learner: Driver) -> Papers {
 }
 
 proof fn held_lines_do_no_harm(book: Rulebook, papers: Papers, way: Way) {
-  require way.category is not none, is_sure_way(book, without_license(book, papers), way)
+  require way.category is not none,
+    is_sure_way(book, without_lines_keeping_medical_codes(book, papers), way)
 
   claim is_sure_way(book, papers, way)
 
+  spec learner = without_lines_keeping_medical_codes(book, papers)
   prove every after: Papers {
     if is_followed(way, papers, after) { is_licensed(book, after) }
   } by {
-    spec alone =
-      with_only_line(after, papers.driver.license.size, without_license(book, papers).driver)
+    spec alone = with_only_line(after, papers.driver.license.size, learner.driver)
     prove every right: Right {
       if covers(book, right, alone) { is_licensed(book, after) }
     } by {
@@ -71,8 +72,8 @@ proof fn held_lines_do_no_harm(book: Rulebook, papers: Papers, way: Way) {
 proof fn one_line_is_enough(book: Rulebook, papers: Papers, way: Way) {
   require way.category is not none, is_way(book, papers, way)
 
-  spec is_split = is_way(book, papers, Way { ..way, category: none })
-    or is_way(book, without_license(book, papers), way)
+  spec learner = without_lines_keeping_medical_codes(book, papers)
+  spec is_split = is_way(book, papers, Way { ..way, category: none }) or is_way(book, learner, way)
   claim is_split
 
   prove every after: Papers {
@@ -84,8 +85,7 @@ proof fn one_line_is_enough(book: Rulebook, papers: Papers, way: Way) {
       spec held = Papers { ..after, driver: papers.driver }
       right_moves_with_line(book, right, after, held, right.line)
     } else {
-      spec alone =
-        with_only_line(after, papers.driver.license.size, without_license(book, papers).driver)
+      spec alone = with_only_line(after, papers.driver.license.size, learner.driver)
       right_moves_with_line(book, right, after, alone, 0)
     }
   }
