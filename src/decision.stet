@@ -15,6 +15,16 @@ pub table Verdict            | is_covered: Bool | is_overloaded: Bool | words: S
   not_covered_and_overloaded | false            | true                | "not covered by the license, and overloaded"
 }
 
+// The two tests that a trip has to pass.
+pub type Test = license | load
+
+pub fn Verdict.passes(self, which: Test) -> Bool {
+  match which {
+    :license => @is_covered
+    :load => not @is_overloaded
+  }
+}
+
 table verdict_of(is_covered: Bool, is_within_limits: Bool) -> Verdict {
   true  | true  => :allowed
   true  | false => :overloaded

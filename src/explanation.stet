@@ -17,11 +17,11 @@ pub fn explain(book: Rulebook, trip: Trip) -> List<Text> {
   names = if categories.is_empty() { "none" } else { categories.join(", ") }
 
   var lines: List<Text> = ["Verdict: {decision.verdict.words}", ""]
-  lines.push("License test, by permitted maximums: {outcome(decision.verdict.is_covered)}")
+  lines.push("License test, by permitted maximums: {outcome(decision.verdict.passes(:license))}")
   lines.append(license_lines(book, Papers.of(trip), decision.entitlement))
   lines.push("  Categories that fit this combination: {names}")
   lines.push("")
-  lines.push("Load test, by actual weights: {outcome(not decision.verdict.is_overloaded)}")
+  lines.push("Load test, by actual weights: {outcome(decision.verdict.passes(:load))}")
   lines + decision.loads.map(check => load_line(check))
 }
 

@@ -1,6 +1,7 @@
 // The facts that a teaching pair can vary. Each is a whole number, so that one search serves them
 // all: kilograms, seats, a day's number, or 0 and 1 for no and yes.
 import time { Date }
+import ./decision { Test }
 import ./issue_dates { earliest_issue, may_move_issue_to }
 import ./rights { knows_license }
 import ./rulebook { Rulebook }
@@ -201,8 +202,12 @@ pub fn Fact.is_weight(self) -> Bool {
   self is not :passenger_seats | :date | :issued(_) | :circumstance(_) | :trailer_brakes
 }
 
-// Each fact is varied to teach one test: these the load test, and the others the license test.
-pub fn Fact.is_about_loads(self) -> Bool {
-  self is :vehicle_load | :trailer_load | :tows_braked | :tows_unbraked | :train_max
-    | :trailer_brakes
+// Returns the one test that a pair varies this fact for.
+pub fn Fact.teaches(self) -> Test {
+  match self {
+    :vehicle_max | :trailer_max | :vehicle_empty | :passenger_seats => :license
+    :date | :issued(_) | :circumstance(_) => :license
+    :vehicle_load | :trailer_load | :trailer_brakes => :load
+    :tows_braked | :tows_unbraked | :train_max => :load
+  }
 }

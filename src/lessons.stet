@@ -1,6 +1,6 @@
 // Words teaching pairs for a class.
 import time { Date }
-import ./decision { Verdict, decide }
+import ./decision { Test, Verdict, decide }
 import ./facts { Fact }
 import ./limits { Measure }
 import ./pairs { Example, Pair, teaching_pairs }
@@ -27,25 +27,24 @@ pub fn lesson(book: Rulebook, trip: Trip) -> List<Text> {
   lines + unpaired
 }
 
-// Returns a line for each failed test that has no pair, which names just the facts varied for it.
+// Returns a line for each failed test that has no pair.
 fn no_pair_lines(verdict: Verdict, found: [Pair]) -> List<Text> {
-  var lines = List<Text>()
-  if not verdict.is_covered and found.all(pair => pair.fact.is_about_loads()) {
-    lines.push(
-      "There is no teaching pair for the license test: no one change to a permitted maximum, "
-        + "the vehicle's empty weight, the seats, the day of the trip, an issue date or a "
-        + "circumstance passes it."
-    )
-  }
+  Test.all
+    .filter(which => not verdict.passes(which) and not has_pair(found, which))
+    .map(which => no_pair_line(which))
+}
 
-  if verdict.is_overloaded and not found.any(pair => pair.fact.is_about_loads()) {
-    lines.push(
-      "There is no teaching pair for the load test: no one change to a load, a towing limit or "
-        + "the brakes passes it."
-    )
-  }
+fn has_pair(found: [Pair], which: Test) -> Bool { found.any(pair => pair.fact.teaches() == which) }
 
-  lines
+// Each line names just the facts that are varied for its test.
+fn no_pair_line(which: Test) -> Text {
+  match which {
+    :license => "There is no teaching pair for the license test: no one change to a permitted "
+      + "maximum, the vehicle's empty weight, the seats, the day of the trip, an issue date or a "
+      + "circumstance passes it."
+    :load => "There is no teaching pair for the load test: no one change to a load, a towing limit "
+      + "or the brakes passes it."
+  }
 }
 
 fn example_line(fact: Fact, example: Example) -> Text {

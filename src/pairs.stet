@@ -45,7 +45,7 @@ pub fn teaching_pairs(book: Rulebook, trip: Trip) -> List<Pair> {
       is_sound(book, trip, pair) and licenses_no_child(book, trip, pair)
     }
 
-    if decision.verdict is not :allowed and passes(decision.verdict, fact) { continue }
+    if decision.verdict is not :allowed and decision.verdict.passes(fact.teaches()) { continue }
     (least, greatest) = fact.extremes(book, trip)
     for end in [least, greatest] {
       steps = steps_toward(trip, fact, end, conditions)
@@ -124,11 +124,6 @@ fn rank(pair: Pair, trip: Trip) -> (Bool, Bool, Int) {
   (pair.within.verdict is not :allowed, not pair.fact.is_weight(), distance)
 }
 
-// Says whether a verdict passes the test that this fact is varied for.
-fn passes(verdict: Verdict, fact: Fact) -> Bool {
-  if fact.is_about_loads() { not verdict.is_overloaded } else { verdict.is_covered }
-}
-
 // The one-way parts of every condition of every right. No fact changes which rights a driver has,
 // only which are met.
 fn conditions_of(decision: Decision, driver: Driver) -> Set<Condition> {
@@ -152,15 +147,14 @@ fn steps_toward(trip: Trip, fact: Fact, end: Int, conditions: Set<Condition>) ->
   start = fact.value(trip)
   low = min(start, end)
   high = max(start, end)
-  steps = if fact.is_about_loads() {
-    LoadRule.all.filter_map(rule => find_step(low, high, value => {
+  steps = match fact.teaches() {
+    :license => conditions.filter_map(
+      condition => find_step(low, high, value => condition.is_met(Papers.of(fact.set(trip, value))))
+    )
+    :load => LoadRule.all.filter_map(rule => find_step(low, high, value => {
       changed = fact.set(trip, value)
       rule.is_met(changed.vehicle, changed.trailer)
     }))
-  } else {
-    conditions.filter_map(
-      condition => find_step(low, high, value => condition.is_met(Papers.of(fact.set(trip, value))))
-    )
   }
 
   var nearest_first = steps.sorted_by(step => if end < start { -step } else { step })
@@ -191,6 +185,7 @@ fn first_pair(book: Rulebook, trip: Trip, fact: Fact, steps: [Int]) -> Pair? {
     pair.fact == fact and steps.has(min(fact.value(pair.within.trip), fact.value(pair.beyond.trip)))
   }
 
+  taught = fact.teaches()
   for step in steps {
     lower = example(book, fact.set(trip, step))
     upper = example(book, fact.set(trip, step + 1))
@@ -198,13 +193,13 @@ fn first_pair(book: Rulebook, trip: Trip, fact: Fact, steps: [Int]) -> Pair? {
     // The rest of the proof is much quicker once this is known.
     prove are_one_step_apart(fact, lower.trip, upper.trip),
       are_one_step_apart(fact, upper.trip, lower.trip)
-    if passes(lower.verdict, fact) == passes(upper.verdict, fact) { continue }
+    lower_passes = lower.verdict.passes(taught)
+    if lower_passes == upper.verdict.passes(taught) { continue }
 
-    (within, beyond) = if passes(lower.verdict, fact) { (lower, upper) } else { (upper, lower) }
-    limit = if fact.is_about_loads() {
-      load_limit(beyond.trip)
-    } else {
-      license_limit(book, within.trip, beyond.trip)
+    (within, beyond) = if lower_passes { (lower, upper) } else { (upper, lower) }
+    limit = match taught {
+      :license => license_limit(book, within.trip, beyond.trip)
+      :load => load_limit(beyond.trip)
     }
 
     return Pair { fact, limit, within, beyond }
