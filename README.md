@@ -138,7 +138,7 @@ Each example in a pair is a whole `Trip`. A vehicle's `tows_braked_kg` is none i
 and `braked_limit_kg()` gives the limit that applies.
 
 `advise` returns an `Advice`, whose `license` and `load`
-are none for a test that the trip passes. Otherwise `load` is `carry`, `no_load_passes` (even empty)
+are none for a test that the trip passes. Otherwise `load` is `carry`, `trailer_too_heavy` (even empty)
 or `fixed_load_too_heavy`. `explanation.explain`, `lessons.lesson` and `advice_text.advice_lines`
 return the lines that the three commands print. The library reads no files and no clock.
 

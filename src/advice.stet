@@ -2,7 +2,8 @@
 import ./decision { Verdict, decide, is_licensed }
 import ./easiest { are_easiest_ways, easiest_ways }
 import ./loading {
-  Loading, best_loading, is_best_loading, no_load_passes, no_load_passes_with_fixed, passes_empty,
+  Loading, best_loading, cannot_carry_fixed_load, is_best_loading, is_overloaded_even_empty,
+  passes_empty,
 }
 import ./other_trailers { TrailerAdvice, is_best_trailer_advice, trailer_advice }
 import ./papers { Papers }
@@ -19,10 +20,10 @@ pub data Advice { verdict: Verdict, license: LicenseAdvice?, load: LoadAdvice? }
 // Any one of the ways passes the license test, and so does the change of trailer.
 pub data LicenseAdvice { ways: List<Way>, trailer: TrailerAdvice? }
 
-// This is for the trip's own vehicle and trailer.
+// This is for the trip's own vehicle and trailer. If no load passes, it says what is to blame.
 pub type LoadAdvice =
   | carry(Loading)
-  | no_load_passes        // The trailer is too heavy even when both are empty.
+  | trailer_too_heavy     // They wouldn't pass even if both were empty.
   | fixed_load_too_heavy  // They would pass empty, but no load that has the fixed parts does.
 
 // Fails when `decide` does.
@@ -55,9 +56,9 @@ pub spec fn is_right_about_load(vehicle: Vehicle, trailer: Trailer?, advice: Loa
     none => obeys_plates(vehicle, trailer)
     some(:carry(loading)) =>
       not obeys_plates(vehicle, trailer) and is_best_loading(vehicle, trailer, loading)
-    some(:no_load_passes) => no_load_passes(vehicle, trailer)
+    some(:trailer_too_heavy) => is_overloaded_even_empty(vehicle, trailer)
     some(:fixed_load_too_heavy) =>
-      no_load_passes_with_fixed(vehicle, trailer) and not no_load_passes(vehicle, trailer)
+      cannot_carry_fixed_load(vehicle, trailer) and not is_overloaded_even_empty(vehicle, trailer)
   }
 }
 
@@ -76,5 +77,5 @@ fn license_advice(book: Rulebook, papers: Papers) -> LicenseAdvice {
 
 fn load_advice(vehicle: Vehicle, trailer: Trailer?) -> LoadAdvice {
   if best_loading(vehicle, trailer) is some(loading) { return :carry(loading) }
-  if passes_empty(vehicle, trailer) { :fixed_load_too_heavy } else { :no_load_passes }
+  if passes_empty(vehicle, trailer) { :fixed_load_too_heavy } else { :trailer_too_heavy }
 }

@@ -53,7 +53,7 @@ test "following any way, with the loads advised, is allowed unless no load passe
     for (book, trip) in [world(seed), world_of_learners(seed), world_with_fixed_loads(seed)] {
       advice = advise(book, trip)
       expect advice.verdict == model_verdict(book, trip)
-      if advice.load is some(:no_load_passes | :fixed_load_too_heavy) { continue }
+      if advice.load is some(:trailer_too_heavy | :fixed_load_too_heavy) { continue }
 
       reloaded = if advice.load is some(:carry(loading)) { loaded(trip, loading) } else { trip }
       ways = advice.license?.ways else [Way { date: trip.date }]

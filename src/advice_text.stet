@@ -44,7 +44,7 @@ fn trailer_words(advice: TrailerAdvice) -> Text {
 fn load_line(advice: LoadAdvice) -> Text {
   match advice {
     :carry(loading) => carry_line(loading)
-    :no_load_passes =>
+    :trailer_too_heavy =>
       "No load passes the load test: even empty, this trailer is too heavy for this vehicle."
     :fixed_load_too_heavy =>
       "No load passes the load test: even with only the fixed load, the trip is overloaded."

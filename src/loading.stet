@@ -13,7 +13,7 @@ pub data Loading {
 // Fixed load stays where it is, so it's none if that alone is too heavy.
 pub fn best_loading(vehicle: Vehicle, trailer: Trailer?) -> Loading? {
   claim if result is some(best) { is_best_loading(vehicle, trailer, best) }
-  claim if result is none { no_load_passes_with_fixed(vehicle, trailer) }
+  claim if result is none { cannot_carry_fixed_load(vehicle, trailer) }
 
   vehicle_room = vehicle.max_kg - vehicle.empty_kg
   if vehicle_room < vehicle.fixed_kg { return none }
@@ -23,8 +23,7 @@ pub fn best_loading(vehicle: Vehicle, trailer: Trailer?) -> Loading? {
     return Loading { vehicle_kg, trailer_kg: none, left_behind_kg: vehicle.load_kg - vehicle_kg }
   }
 
-  tows_kg = if towed.has_brakes { vehicle.braked_limit_kg() } else { vehicle.tows_unbraked_kg }
-  trailer_room = min(towed.max_kg, tows_kg) - towed.empty_kg
+  trailer_room = min(towed.max_kg, vehicle.towing_limit_kg(towed)) - towed.empty_kg
   var room = vehicle_room + trailer_room
   if vehicle.train_max_kg is some(train_max_kg) {
     room = min(room, train_max_kg - vehicle.empty_kg - towed.empty_kg)
@@ -42,7 +41,7 @@ pub fn best_loading(vehicle: Vehicle, trailer: Trailer?) -> Loading? {
 
 // Says whether they would pass with no load at all, not even the fixed one.
 pub fn passes_empty(vehicle: Vehicle, trailer: Trailer?) -> Bool {
-  claim result == not no_load_passes(vehicle, trailer)
+  claim result == not is_overloaded_even_empty(vehicle, trailer)
 
   is_within_limits(Vehicle { ..vehicle, load_kg: 0, fixed_kg: 0 }, trailer.map(towed => Trailer {
     ..towed,
@@ -74,14 +73,15 @@ pub spec fn is_best_loading(vehicle: Vehicle, trailer: Trailer?, best: Loading) 
     }
 }
 
-// This is so whatever is fixed.
-pub spec fn no_load_passes(vehicle: Vehicle, trailer: Trailer?) -> Bool {
+// No loads pass, whether or not they have the fixed parts in them. Only a trailer can cause that.
+pub spec fn is_overloaded_even_empty(vehicle: Vehicle, trailer: Trailer?) -> Bool {
   trailer is not none and every front: Kg {
     every back: Kg { not passes_with(vehicle, trailer, front, back) }
   }
 }
 
-pub spec fn no_load_passes_with_fixed(vehicle: Vehicle, trailer: Trailer?) -> Bool {
+// No loads pass that keep the fixed parts in place. Lighter ones may.
+pub spec fn cannot_carry_fixed_load(vehicle: Vehicle, trailer: Trailer?) -> Bool {
   every front: Kg {
     every back: Kg {
       not (keeps_fixed(vehicle, trailer, front, back)

@@ -23,7 +23,7 @@ pub fn LoadRule.check(self, vehicle: Vehicle, trailer: Trailer?) -> LoadCheck? {
     }
     :towed_weight => {
       towed = try trailer
-      limit_kg = if towed.has_brakes { vehicle.braked_limit_kg() } else { vehicle.tows_unbraked_kg }
+      limit_kg = vehicle.towing_limit_kg(towed)
       LoadCheck { rule: self, actual_kg: towed.actual_kg(), limit_kg }
     }
     :train_weight => {

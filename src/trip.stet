@@ -58,6 +58,11 @@ pub fn Vehicle.actual_kg(self) -> Int { @empty_kg + @load_kg }
 // What a vehicle may tow without brakes it may also tow with them, unless it has a figure for that.
 pub fn Vehicle.braked_limit_kg(self) -> Kg { @tows_braked_kg else @tows_unbraked_kg }
 
+// Returns the most that the vehicle may tow, for a trailer with this one's brakes or lack of them.
+pub fn Vehicle.towing_limit_kg(self, towed: Trailer) -> Kg {
+  if towed.has_brakes { @braked_limit_kg() } else { @tows_unbraked_kg }
+}
+
 pub fn Trailer.actual_kg(self) -> Int { @empty_kg + @load_kg }
 
 pub fn Driver.age_on(self, date: Date) -> Int {
