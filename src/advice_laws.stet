@@ -77,6 +77,7 @@ pub proof fn no_way_sheds_a_medical_code(book: Rulebook, trip: Trip, way: Way, a
   prove if is_licensed(book, after) { obeys_medical_codes(book, trip.driver.license, after) }
 }
 
+// Nor does marking a part of them as fixed.
 pub proof fn loads_never_change_the_license_advice(book: Rulebook, a: Trip, b: Trip) {
   require differ_only_in_loads(a, b)
 
@@ -117,16 +118,12 @@ spec fn loose_kg(trip: Trip) -> Int {
 }
 
 // The two trips have the same loads, and may mark different parts of them as fixed.
-pub proof fn fixing_load_changes_no_verdict_or_license_advice(book: Rulebook, a: Trip, b: Trip) {
+pub proof fn fixing_load_changes_no_verdict(book: Rulebook, a: Trip, b: Trip) {
   require differ_only_in_loads(a, b)
   require a.vehicle.load_kg == b.vehicle.load_kg, a.trailer?.load_kg == b.trailer?.load_kg
 
   claim if decide(book, a) returns one {
     if decide(book, b) returns other { one.verdict == other.verdict }
-  }
-
-  claim if advise(book, a) returns one {
-    if advise(book, b) returns other { one.license == other.license }
   }
 }
 

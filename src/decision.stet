@@ -101,15 +101,14 @@ pub fn decide(book: Rulebook, trip: Trip) -> Decision {
     }
   }
 
+  // It takes both tests, so no license makes an overloaded trip allowed.
   claim if succeeds {
     (result.verdict is :allowed)
       == (is_licensed(book, Papers.of(trip)) and towing.obeys_plates(trip.vehicle, trip.trailer))
   }
 
-  // No license makes an overloaded trip allowed, and none is allowed without a license.
-  claim if succeeds and result.verdict is :allowed {
-    towing.obeys_plates(trip.vehicle, trip.trailer) and not trip.driver.license.is_empty()
-  }
+  // No trip is allowed without a license.
+  claim if succeeds and result.verdict is :allowed { not trip.driver.license.is_empty() }
 
   // No line of a license gets around a medical code on another.
   claim if succeeds and result.verdict.is_covered {

@@ -33,7 +33,7 @@ pub fn teaching_pairs(book: Rulebook, trip: Trip) -> List<Pair> {
   }
 
   claim if succeeds {
-    every pair in result { licenses_no_child(book, trip, pair) }
+    every pair in result { moves_no_issue_too_early(book, trip, pair) }
   }
 
   decision = decide(book, trip)
@@ -42,7 +42,7 @@ pub fn teaching_pairs(book: Rulebook, trip: Trip) -> List<Pair> {
   var pairs = List<Pair>()
   for fact in facts_of(book, trip) {
     invariant every pair in pairs {
-      is_sound(book, trip, pair) and licenses_no_child(book, trip, pair)
+      is_sound(book, trip, pair) and moves_no_issue_too_early(book, trip, pair)
     }
 
     if decision.verdict is not :allowed and decision.verdict.passes(fact.teaches()) { continue }
@@ -71,8 +71,8 @@ spec fn is_sound(book: Rulebook, trip: Trip, pair: Pair) -> Bool {
     and meets(within.trip, pair.limit)
     and not meets(beyond.trip, pair.limit)
     and names_a_right_that_decides(book, pair.limit, within.trip, beyond.trip)
-    and keeps_nothing_for_a_child(book, within)
-    and keeps_nothing_for_a_child(book, beyond)
+    and relies_on_no_underage_issue(book, within)
+    and relies_on_no_underage_issue(book, beyond)
 }
 
 // A limit of the license is named with a right that the driver has, and that covers only one side.
@@ -86,9 +86,9 @@ spec fn names_a_right_that_decides(
   covers(book, right, Papers.of(within)) and not covers(book, right, Papers.of(beyond))
 }
 
-// An example that is called covered has a right of today's, or one that is kept with a line that
-// the driver was old enough for.
-spec fn keeps_nothing_for_a_child(book: Rulebook, given: Example) -> Bool {
+// This limits the verdict, whatever the dates: an example that is called covered has a right of
+// today's, or one that is kept with a line that the driver was old enough for.
+spec fn relies_on_no_underage_issue(book: Rulebook, given: Example) -> Bool {
   driver = given.trip.driver
   not given.verdict.is_covered or any right: Right {
     covers(book, right, Papers.of(given.trip))
@@ -97,8 +97,9 @@ spec fn keeps_nothing_for_a_child(book: Rulebook, given: Example) -> Bool {
   }
 }
 
-// Neither example has an issue date that was moved to before the driver was old enough.
-spec fn licenses_no_child(book: Rulebook, trip: Trip, pair: Pair) -> Bool {
+// This limits the search, whatever the verdicts: it never moves an issue date back to before the
+// driver was first old enough.
+spec fn moves_no_issue_too_early(book: Rulebook, trip: Trip, pair: Pair) -> Bool {
   :issued(line) = pair.fact else return true
   (pair.within.trip.driver.license.get(line) is some(inside)
       and may_move_issue_to(book, trip.driver, line, inside.issued))
