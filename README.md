@@ -1,9 +1,11 @@
 # What May I Drive
 
-A library, with a small command, that decides whether a license covers a vehicle and its trailer.
-It explains the verdict, says what it would take to make the trip, and makes teaching pairs:
-near-identical examples on opposite sides of the deciding limit. A trip is allowed if it passes two
-separate tests.
+This is a library, with a small command, for a driving theory class. The instructor writes down the
+license rules. The program then decides whether a driver may take out a given vehicle and trailer,
+and explains why. It also says what it would take to make the trip, and makes teaching pairs, which
+are near-identical examples on opposite sides of the deciding limit.
+
+A trip is allowed if it passes two separate tests.
 
 - **The license test** goes by permitted maximum weights, seats, age, restriction codes and rights
   kept from older rules. It never sees a load.
@@ -11,44 +13,101 @@ separate tests.
 
 ## Running it
 
-Build it with `stet build`, which writes tmp/main. The first file is the instructor's rules, and
-the second is a trip. The sample rules are for a classroom, and aren't any country's law.
+Run `stet build` in this folder, which writes the command to tmp/main. The command reads two files:
+the instructor's rules, and a trip. The sample rules in [examples/rules.json](examples/rules.json)
+are for a classroom, and aren't any country's law. In the sample trip, examples/horsebox.json, a
+holder of B wants to tow an empty horsebox:
 
-    $ tmp/main check examples/rules.json examples/horsebox.json
-    Verdict: not covered by the license
+```json
+{
+  "date": "2027-01-08",
+  "driver": {
+    "born": "2001-05-20",
+    "license": [{"category": "B", "issued": "2019-09-02"}]
+  },
+  "vehicle": {
+    "max_kg": 2400,
+    "empty_kg": 1750,
+    "load_kg": 200,
+    "passenger_seats": 4,
+    "tows_braked_kg": 2000,
+    "tows_unbraked_kg": 750
+  },
+  "trailer": {"max_kg": 1300, "empty_kg": 700, "load_kg": 0, "has_brakes": true}
+}
+```
 
-    License test, by permitted maximums: failed
-      B doesn't cover it:
-        NO  the trailer's permitted maximum must be at most 750 kg: 1,300 kg
-        NO  or else the combined permitted maximum must be at most 3,500 kg: 3,700 kg
-    ...
+`check` gives the verdict and its reasons.
 
-    $ tmp/main pairs examples/rules.json examples/horsebox.json
-    1. Change only the vehicle's permitted maximum (now 2,400 kg):
-         2,200 kg  allowed
-         2,201 kg  not covered by the license
-       For B, unless the trailer's permitted maximum is at most 750 kg, the combined permitted maximum must be at most 3,500 kg.
-    ...
+```console
+$ tmp/main check examples/rules.json examples/horsebox.json
+Verdict: not covered by the license
 
-    $ tmp/main advise examples/rules.json examples/horsebox.json
-    Verdict: not covered by the license
+License test, by permitted maximums: failed
+  B doesn't cover it:
+    NO  the trailer's permitted maximum must be at most 750 kg: 1,300 kg
+    NO  or else the combined permitted maximum must be at most 3,500 kg: 3,700 kg
+  BE-old (kept with B under the rule for car licenses before 1997) doesn't cover it:
+    NO  B must have been issued before 1997-01-01: 2019-09-02
+  Categories that fit this combination: B96, BE, BE-old
 
-    Unloading won't pass the license test. Any one of these will:
-      - get B96
-      - tow another trailer, with a permitted maximum of 1,100 kg
+Load test, by actual weights: passed
+  ok  the loaded vehicle must be within its permitted maximum of 2,400 kg: 1,950 kg
+  ok  the loaded trailer must be within its permitted maximum of 1,300 kg: 700 kg
+  ok  the loaded trailer must be within the vehicle's towing limit of 2,000 kg: 700 kg
+```
 
-`pairs` gives each failed test a pair, or else a line saying that it has none. If the other test has
-pairs, that line comes after them and one blank line.
+`pairs` shows the facts that decide the verdict. Each failed test gets a pair, or else a line saying
+that it has none.
 
-`advise` has a section for each failed test. For the license test it lists the easiest *ways*, which
-keep the vehicle and trailer, and may wait, get one category and add circumstances. A line about a
-lighter trailer, or none, may follow them. For the load test it says what to carry where, with the
-trip's own trailer, and with any fixed load where it is. NOTES.md has the exact rules.
+```console
+$ tmp/main pairs examples/rules.json examples/horsebox.json
+1. Change only the vehicle's permitted maximum (now 2,400 kg):
+     2,200 kg  allowed
+     2,201 kg  not covered by the license
+   For B, unless the trailer's permitted maximum is at most 750 kg, the combined permitted maximum must be at most 3,500 kg.
 
-`check` and `advise` exit with 0 if the trip is allowed, and 1 if it isn't. All three exit with 2
-for bad input, which includes a misspelled field, a category or a code that the rules don't define,
-and a code with no limit and no need, even one that nobody has. They also exit with 2 if the answer
-can't be written.
+2. Change only the trailer's permitted maximum (now 1,300 kg):
+     1,100 kg  allowed
+     1,101 kg  not covered by the license
+   For B, unless the trailer's permitted maximum is at most 750 kg, the combined permitted maximum must be at most 3,500 kg.
+```
+
+`advise` says what it would take, in a section for each failed test.
+
+```console
+$ tmp/main advise examples/rules.json examples/horsebox.json
+Verdict: not covered by the license
+
+Unloading won't pass the license test. Any one of these will:
+  - get B96
+  - tow another trailer, with a permitted maximum of 1,100 kg
+```
+
+For the license test it lists the easiest *ways*. A way keeps the vehicle and the trailer, and may
+wait for a later day, get one category and add circumstances. A line about a lighter trailer, or
+none, may follow the ways. For the load test it says what to carry where, and what to leave behind.
+If no load passes, it says whether the empty trailer or the fixed load is too heavy.
+
+`check` and `advise` exit with 0 if the trip is allowed, and with 1 if it isn't. `pairs` exits with
+0 whatever the verdict. All three exit with 2 if the answer can't be written, or if the input is
+bad. That includes a misspelled field, a category or a code that the rules don't define, and a code
+with no limit and no need, even one that nobody has.
+
+[NOTES.md](NOTES.md) has the finer rules, such as the order of pairs and ways.
+
+## Limits to know about
+
+- Nose weight and axle limits play no part, since the vehicle and the trailer are weighed apart.
+- Licenses don't expire.
+- No category has to be held before another, so a learner may be advised to start with a lorry's.
+- A load includes its people, so the advice can leave them behind unless they're in `fixed_kg`. If
+  the fixed load alone is too heavy, no loads are advised.
+- A license line that was issued to someone too young is accepted. It gives today's rights, by the
+  driver's age on the day of the trip, and nothing from an older rule.
+- Advice about another trailer, or none, ignores loads. The other trailer may be unable to carry
+  yours, and the one that is left behind may have a fixed load on it.
+- `pairs` is slow on hundreds of license lines, codes or categories, where it can take minutes.
 
 ## Writing the rules
 
@@ -92,25 +151,25 @@ any `min_age`, this one is also the age on a trip, for all that its own rule giv
 
 ## Writing a trip
 
-See [examples/horsebox.json](examples/horsebox.json). `max_kg` is a permitted maximum, and what
-something actually weighs is its `empty_kg` plus its `load_kg`, people included. These are optional:
+The sample trip above shows the shape. `max_kg` is a permitted maximum, and what something actually
+weighs is its `empty_kg` plus its `load_kg`, people included. The `trailer` may be left out, and so
+may each of these:
 
-- `trailer`.
-- `codes`, on a license line or on the driver, where they restrict every line. So does a medical
-  code, whichever line it's on.
-- `circumstances`, such as `["automatic gearbox"]`, for the codes that need them.
-- The vehicle's `tows_braked_kg` and `tows_unbraked_kg`. If `tows_braked_kg` is left out, the trip
-  gets the same answers as if the unbraked figure had been written there too. With both left out,
-  it may tow nothing. A figure that is written, even 0, is taken as written.
-- Its `train_max_kg`, the most that it and a trailer may actually weigh together.
-- `fixed_kg`, on the vehicle or the trailer: the part of its `load_kg` that has to stay where it is,
-  such as people or an animal. It's a whole number from 0 to that `load_kg`, and 0 if left out. It
-  adds no weight. The loads that `advise` gives include it, and `pairs` never takes a load below it.
-  If the fixed load alone is too heavy, `advise` says so, and gives no loads.
+- `codes` lists restriction codes, on a license line or on the driver. Those on the driver restrict
+  every line, and so does a medical code, whichever line it's on.
+- `circumstances` lists what the trip has that a code may need, as in `["automatic gearbox"]`.
+- `tows_braked_kg` and `tows_unbraked_kg` are the vehicle's towing limits. If the braked one is left
+  out, the unbraked one serves for both. With both left out, the vehicle may tow nothing. A figure
+  that is written, even 0, is taken as written.
+- `train_max_kg` is the most that the vehicle and a trailer may actually weigh together.
+- `fixed_kg`, on the vehicle or the trailer, is the part of its `load_kg` that has to stay where it
+  is, such as people or an animal. It's a whole number from 0 to that `load_kg`, is 0 if left out,
+  and adds no weight. The loads that `advise` gives include it, and `pairs` never takes a load below
+  it.
 
 ## Using the library
 
-From a file in src/:
+Save this as src/example.stet:
 
 ```stet
 import io
@@ -134,110 +193,126 @@ fn main() {
 }
 ```
 
+The library itself reads no files and no clock, but this example needs access to the two files that
+it reads. Give it that by adding these lines to package.stet, without which it can't be released:
+
+```
+limits src/example.stet
+  may read examples/horsebox.json, examples/rules.json
+```
+
+Then run it from this folder:
+
+```console
+$ stet run src/example.stet
+not covered by the license
+vehicle_max: allowed, then not_covered
+trailer_max: allowed, then not_covered
+allowed
+```
+
 Each example in a pair is a whole `Trip`. A vehicle's `tows_braked_kg` is none if it was left out,
-and `braked_limit_kg()` gives the limit that applies.
+and `towing_limit_kg(trailer)` gives the limit that applies.
 
-`advise` returns an `Advice`, whose `license` and `load`
-are none for a test that the trip passes. Otherwise `load` is `carry`, `trailer_too_heavy` (even empty)
-or `fixed_load_too_heavy`. `explanation.explain`, `lessons.lesson` and `advice_text.advice_lines`
-return the lines that the three commands print. The library reads no files and no clock.
+`advise` returns an `Advice`, whose `license` and `load` are none for a test that the trip passes.
+Otherwise `load` is `carry`, `trailer_too_heavy` or `fixed_load_too_heavy`. `explanation.explain`,
+`lessons.lesson` and `advice_text.advice_lines` return the lines that the three commands print.
 
-## What is proved
+## What is proved, and what is only tested
 
-These hold for every rulebook and trip, once they've been read, whenever the library gives an
-answer. They're about the values that it returns. Reading the files and wording the answers are only
-tested.
+What is proved holds for every rulebook and trip, once they've been read, whenever the library gives
+an answer. It's about the values that the library returns, and not the words that are printed.
+`stet prove` checks the proofs, and `stet test --scripts` runs the tests. Many of the tests compare
+the library with slow, plain models on random rulebooks.
 
-**Verdicts**
+### Verdicts
+
+These are proved:
 
 - A trip is allowed exactly when it's covered and not overloaded. An empty license allows nothing.
 - It's overloaded exactly when it breaks a plate or a towing limit. Where no braked limit is
-  written, the unbraked one serves for both.
-- Taking a trailer's brakes off never gets it through the load test, unless the braked limit is
-  written as the lower one.
+  written, the unbraked one serves for both. Taking a trailer's brakes off never gets it through the
+  load test, unless the braked limit is written as the lower one.
 - It's covered exactly when one of the driver's rights permits all of it: the vehicle, the trailer,
-  the driver's age and every restriction code. A right from an older rule also needs a license line
-  that was issued in the rule's period, when the driver was old enough for it.
-- A covered trip obeys every medical code on the license, whichever line it's printed on.
+  the driver's age and every restriction code, including a medical code on any other line.
 - A driver's rights are exactly the categories on the license, those that older rules grant to
-  their holders, and all that those imply, through a chain of any length. A category that comes
-  from two lines, or from two older rules, counts as two rights. No right is given twice.
-- A limit is exact to the kilogram or seat, and includes or excludes its boundary as written.
-- The categories said to fit a combination are exactly those whose limits it meets.
+  their holders, and all that those imply, through a chain of any length. Each is given once, though
+  a category that comes from two lines, or from two older rules, counts as two rights.
+- A right from an older rule needs a license line that was issued in the rule's period, when the
+  driver was old enough for it. Removing the rule changes the verdict for nobody else, and adding
+  one never stops a trip from being covered.
+- A limit is exact to the kilogram or seat, and includes or excludes its boundary as written. The
+  categories said to fit a combination are exactly those whose limits it meets.
 - Changing a load never changes whether a trip is covered, which rights cover it, or which
-  categories fit it.
-- Adding an older rule never stops a trip from being covered. Removing one can change the verdict
-  only for a driver who got its category in its period, and was old enough then.
+  categories fit it. Marking load as fixed never changes the verdict.
 - Each reason why a right covers a trip is a true rule: any other trip that the right covers meets
-  it too, or meets an exception that is named with it. A vehicle alone needn't meet one that is
-  marked as coming from a trailer option. That no other is so marked, and the
-  words "when towing", are only tested.
-- Every code in a rulebook has a limit or a need. `Rulebook.new` refuses its input exactly when a
-  code has neither, or it uses a category or a code that it doesn't define.
-- `decide`, `teaching_pairs` and `advise` refuse a trip exactly when it has a category or a code that
-  the rules don't define.
+  it too, or meets an exception that is named with it. A vehicle alone needn't meet a reason that is
+  marked as coming from a trailer option.
 
-**Teaching pairs**
+It's only tested that an explanation gives all of a right's reasons, with the true figures, and that
+just those from a trailer option are marked so.
+
+### Teaching pairs
+
+These are proved:
 
 - Both examples are the given trip with at most one fact changed, the same fact in each. They're
   one kilogram, seat or day apart, or a yes against a no. `fixed_kg` is never changed. A braked
   limit that was left out may be written in, at the figure that applied.
-- They get different verdicts. The search checks this on every call, and drops any that don't.
 - Just one of them meets the limit that the pair names. If the pair names a right, the driver has
   it, and it covers only that example.
 - An issue date is never moved back to before the driver was first old enough for that category.
   An example may still have a line that was issued too young, but no older rule protects that line.
 
-**Advice**
+The two examples always get different verdicts, because the search checks that on every call, and
+drops any that don't.
+
+A search that found no pairs would meet all of that. These are only tested:
+
+- No pair is missing, each is the nearest for its fact, and they come in the right order.
+- Each failed test gets a pair or a line. If the line says that no one change to the facts it names
+  passes the test, none does.
+- The limit in a pair is one that its right sets, and is given with the right code and exceptions.
+
+### Advice
+
+These are proved:
 
 - Advice has the same verdict as `decide`, and a part for just the tests that the trip fails.
 - If you follow any listed way, and carry any loads advised, the trip is allowed, unless you were
   told that no load passes. Towing another trailer, or leaving it behind, doesn't count as a way.
-- A way never goes back in time. It never gets a closed category, or one that the driver is too
-  young for on that day.
-- Every listed way obeys the medical codes on the license, whatever category it gets.
 - The ways listed are exactly the easiest ones, each given once. If none is listed, there is none.
+  A way never goes back in time, never gets around a medical code on the license, and never gets a
+  closed category or one that the driver is too young for on that day.
 - The other trailer has the greatest permitted maximum below yours that passes the license test. If
   there is none, you're told to leave the trailer behind exactly when the vehicle alone passes it.
-  Both ignore loads: the other trailer may not carry yours, and the one left behind may have a
-  fixed load on it.
 - The loads advised pass the load test, and keep each fixed load where it is. With what's left
-  behind, they add up to the trip's loads.
-- No other such loading leaves less behind. Among those that leave as little, none keeps the
-  vehicle's load nearer to what it was.
+  behind, they add up to the trip's loads. No other such loading leaves less behind, and none that
+  leaves as little keeps the vehicle's load nearer to what it was.
 - If you're told that no load passes even empty, none does. If the fixed load is blamed, no loading
   that keeps it in place passes, and one without it would.
-- Marking load as fixed never changes the verdict or the license advice.
-- Changing a load never changes the license advice. The load advice depends only on the vehicle and
-  the trailer.
+- Changing a load, or marking it as fixed, never changes the license advice. The load advice depends
+  only on the vehicle and the trailer.
 
-## What is only tested
+The order of the ways, and of a way's steps, is only tested.
 
-- That no pair is missing, that each is the nearest for its fact, and their order. A search that
-  found no pairs would meet the claims above. They're compared on random rulebooks with a plain
-  model, which has its own list of facts and its own ranges for them.
-- That each failed test gets a pair or a line, and that when the line says no one change to the
-  facts it names passes the test, none does. The model tries each of those facts a step at a time,
-  on random rulebooks.
-- That the limit in a pair is one of those that its right sets, and is given with the right code
-  and exceptions.
-- That an explanation gives all of a right's reasons, and that explanations and pairs pass those
-  reasons on unchanged.
-- That a medical code on a line is explained and taught just as it would be on the driver.
-- That leaving out `tows_braked_kg` gives the same explanation, pairs and advice as writing the
-  unbraked figure there.
-- The order of the ways, and of a way's steps.
-- That marking load as fixed changes no explanation.
-- That a trip with no fixed load gets the answers that it would if there were no `fixed_kg`. Most
-  tests and their random trips have none.
-- That closing a category changes no explanation and no pair.
-- That valid input never makes the library crash or run forever.
-- Reading the files, limits included, and the command's exit codes.
-- All the wording, and the figures and reasons that an explanation shows. The words for each
-  comparison are set beside the weights that it allows, and each fact's name beside its value.
+### Input and output
 
-## What is checked at run time
+It's proved that `Rulebook.new` refuses its input exactly when a code has no limit and no need, or
+it uses a category or a code that it doesn't define. It's also proved that `decide`,
+`teaching_pairs` and `advise` refuse a trip exactly when it has a category or a code that the rules
+don't define.
 
-A trip or an older rule is checked when it's read or built, and so is each example of a pair: the
-ranges of weights, an empty weight within its permitted maximum, a load of at least its fixed part,
-the order of birth, issue and trip, and a period that isn't empty.
+A trip or an older rule is checked at run time, whenever it's read or built, and so is each example
+of a pair. The checks cover the ranges of weights, an empty weight within its permitted maximum, a
+load of at least its fixed part, the order of birth, issue and trip, and a period that isn't empty.
+
+These are only tested:
+
+- The files are read correctly, limits included, and the command has the exit codes given above.
+- The wording is right, including "when towing", and passes on the library's reasons unchanged.
+- Two ways of writing the same trip get the same explanation, pairs and advice. A medical code may
+  be on a line or on the driver, and a braked limit may be left out or equal to the unbraked one.
+- Marking load as fixed changes no explanation, and closing a category changes no explanation and
+  no pair.
+- Valid input never makes the library crash or run forever.
