@@ -67,11 +67,12 @@ pub fn shortfall(terms: Terms, papers: Papers) -> Shortfall {
 }
 
 fn unmet_in(option: [Limit], papers: Papers) -> List<Requirement> {
-  option.filter_map(limit => if limit.is_met(papers.ratings) {
-    none
-  } else {
-    option_requirement(limit)
-  })
+  var unmet = List<Requirement>()
+  for limit in option {
+    if not limit.is_met(papers.ratings) { unmet.push(option_requirement(limit)) }
+  }
+
+  unmet
 }
 
 fn option_requirement(limit: Limit) -> Requirement {

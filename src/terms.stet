@@ -172,6 +172,8 @@ pub fn Terms.limits_with(self, option: [Limit]) -> List<Limit> {
       == (option.has(limit) or @requirements.any(each => each.condition == :limit(limit)))
   }
 
-  @requirements.filter_map(each => if each.condition is :limit(limit) { limit } else { none })
-    + option
+  var limits =
+    @requirements.filter_map(each => if each.condition is :limit(limit) { limit } else { none })
+  limits.extend(option)
+  limits
 }

@@ -7,7 +7,8 @@ top=$(dirname "$0")/..
 
 # Prints the lines of README.md that follow this one, to the end of their block of code.
 shown_after() {
-  awk -v start="$1" '/^```/ { inside = 0 } inside { print } $0 == start { inside = 1 }' "$top/README.md"
+  awk -v start="$1" '/^```/ { inside = 0 } inside { print } $0 == start { inside = 1 }' \
+    "$top/README.md"
 }
 
 expect_as_shown() {
